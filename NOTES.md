@@ -1,0 +1,19 @@
+# Notes
+
+## Open questions about the spec
+- **When does a row "support" a key?** The spec doesn't say. Here, a row supports a change if the
+  total of the key's bucket, and the key's own side of every bit there, all moved at least that far
+  in that direction. The total alone would let any key borrow the support of a large neighbor.
+- **Can a bucket be read and still be "too crowded"?** Here it can. If one change dominates a bucket
+  and hides a second that reaches the threshold, the first is read, and the bucket counts as crowded.
+
+## Rules that must always hold
+1. Subtracting one period from another gives exactly the sketch of the net changes, however large
+   the steady traffic is.
+2. Two periods with the same counts report nothing, whatever order their traffic came in.
+3. I'm only told about a key if it was read from a bucket that it hashes to, and most rows support
+   its change.
+4. A change that reaches my threshold and clearly outweighs its neighbors is reported, once, and on
+   the right side. A bucket that's too crowded to read is counted, and not passed over as quiet.
+5. Sketches with different seeds or shapes are never combined.
+6. No count silently overflows, and a call that's refused changes nothing.
