@@ -1,0 +1,54 @@
+// One bucket of a sketch: a total, and a counter for each bit of the key.
+
+// The sum or difference of any two counts fits in an Int, so it can be tested before it's stored.
+pub const max_count = (1 << 62) - 1
+
+pub type Count = Int where -max_count <= it <= max_count
+
+type Bit = Int where 0 <= it < 8
+
+// ones[at][bit] is the part of the total that came from keys with that bit set in byte `at`. Those
+// are Ints and not Counts, because a range test on each store keeps `add` from being vectorized.
+pub type Bucket { pub readonly total: Count, pub readonly ones: List<[Int; 8]> }
+  claim every counters in @ones {
+    every counter in counters { is_count(counter) }
+  }
+
+pub fn Bucket.new(key_size: Size) -> Bucket {
+  Bucket { total: 0, ones: List.filled(key_size, [0; 8]) }
+}
+
+// Whether every counter would still be a Count after `add`.
+pub simd fn Bucket.has_room(self, key: [u8], amount: Count) -> Bool {
+  require key.size == @ones.size
+
+  var overflows = [0; 8]
+  for at, byte in key {
+    counters = @ones[at]
+    for bit in 0..8 {
+      sum = counters[bit] +% share(byte, bit, amount)
+      overflows[bit] |= Int(sum < -max_count) | Int(sum > max_count)
+    }
+  }
+
+  is_count(@total + amount) and overflows.all(flag => flag == 0)
+}
+
+// Call `has_room` first. It's what keeps the unguarded additions here from wrapping.
+pub simd fn Bucket.add(edit self, key: [u8], amount: Count) {
+  require key.size == @ones.size
+
+  @total += amount
+  for at, byte in key {
+    edit counters = @ones[at]
+    for bit in 0..8 { counters[bit] = counters[bit] +% share(byte, bit, amount) }
+  }
+}
+
+fn share(byte: u8, bit: Bit, amount: Count) -> Count {
+  if has_bit(byte, bit) { amount } else { 0 }
+}
+
+fn has_bit(byte: u8, bit: Bit) -> Bool { (Int(byte) & (1 << bit)) != 0 }
+
+fn is_count(n: Int) -> Bool { -max_count <= n <= max_count }

@@ -1,0 +1,17 @@
+test "an amount goes to the total, and to the counter of each bit that's set" {
+  var bucket = Bucket.new(2)
+  bucket.add([0b0000_0101, 0b1000_0000], 7)
+  bucket.add([0b0000_0110, 0], -2)
+  expect bucket.total == 5
+  expect bucket.ones == [[7, -2, 5, 0, 0, 0, 0, 0], [0, 0, 0, 0, 0, 0, 0, 7]]
+}
+
+test "a bit's counter can be full while the total has room" {
+  sign = each(1, -1)
+  var bucket = Bucket.new(1)
+  bucket.add([1], sign * max_count)
+  bucket.add([2], -sign * max_count)
+  expect bucket.total == 0
+  expect not bucket.has_room([1], sign)
+  expect bucket.has_room([1], -sign) and bucket.has_room([4], sign)
+}
