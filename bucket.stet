@@ -5,6 +5,8 @@ pub const max_count = (1 << 62) - 1
 
 pub type Count = Int where -max_count <= it <= max_count
 
+pub type Sign = plus | minus
+
 type Bit = Int where 0 <= it < 8
 
 // ones[at][bit] is the part of the total that came from keys with that bit set in byte `at`. Those
@@ -42,6 +44,28 @@ pub simd fn Bucket.add(edit self, key: [u8], amount: Count) {
   for at, byte in key {
     edit counters = @ones[at]
     for bit in 0..8 { counters[bit] = counters[bit] +% share(byte, bit, amount) }
+  }
+}
+
+// Adds another bucket's counters to this one's, or subtracts them. Returns none on an overflow.
+pub fn Bucket.combined(self, other: Bucket, sign: Sign) -> Bucket? {
+  require other.ones.size == @ones.size
+
+  total = try Count.of(@total + signed(other.total, sign))
+  var ones = copy @ones
+  for at in 0..ones.size {
+    for bit in 0..8 {
+      ones[at][bit] = try Count.of(@ones[at][bit] + signed(other.ones[at][bit], sign))
+    }
+  }
+
+  Bucket { total, ones }
+}
+
+pub fn signed(n: Int, sign: Sign) -> Int {
+  match sign {
+    :plus => n
+    :minus => -n
   }
 }
 

@@ -15,3 +15,11 @@ test "a bit's counter can be full while the total has room" {
   expect not bucket.has_room([1], sign)
   expect bucket.has_room([1], -sign) and bucket.has_room([4], sign)
 }
+
+test "combining checks each bit's counter, and not just the total" {
+  var bucket = Bucket.new(1)
+  bucket.add([1], max_count)
+  bucket.add([2], -max_count)
+  expect bucket.combined(bucket, :plus) is none
+  expect bucket.combined(bucket, :minus) == Bucket.new(1)
+}

@@ -2,7 +2,7 @@
 
 pub module
 
-import ./bucket { Bucket, Count }
+import ./bucket { Bucket, Count, Sign }
 import ./hashing { column_of, hash_key }
 
 // No amount or counter can be further from zero than this, which is 2^62 - 1.
@@ -29,6 +29,19 @@ Overflow is Shown {
   fn text(self) -> Text { "a count would be further from zero than {max_count}" }
 }
 
+// Two sketches put the same key in different buckets, so their counters can't be compared.
+pub type Mismatch = different_seeds | different_shapes
+
+// This leaves out the seeds, since they may be secret.
+Mismatch is Shown {
+  fn text(self) -> Text {
+    match self {
+      :different_seeds => "sketches with different seeds can't be combined"
+      :different_shapes => "sketches with different shapes can't be combined"
+    }
+  }
+}
+
 // Returns an empty sketch. Sketches that will be combined need the same seed and shape.
 pub fn Sketch.new(seed: u64, shape: Shape) -> Sketch {
   row = List.filled(shape.columns, Bucket.new(shape.key_size))
@@ -50,4 +63,24 @@ pub fn Sketch.add(edit self, key: [u8], amount: Int = 1) fails WrongKeySize | Ov
   for row in 0..@rows.size {
     @rows[row][column_of(hash, row, @shape.columns)].add(key, count)
   }
+}
+
+// Returns the sketch of each key's net change since an earlier period.
+pub fn Sketch.minus(self, earlier: Sketch) -> Sketch fails Mismatch | Overflow {
+  @combined(earlier, :minus)
+}
+
+// Returns the sketch of both streams together, such as two servers' shares of one period.
+pub fn Sketch.plus(self, other: Sketch) -> Sketch fails Mismatch | Overflow {
+  @combined(other, :plus)
+}
+
+fn Sketch.combined(self, other: Sketch, sign: Sign) -> Sketch fails Mismatch | Overflow {
+  if other.seed != @seed { fail Mismatch.different_seeds }
+  if other.shape != @shape { fail Mismatch.different_shapes }
+  rows = List.filled_by(@shape.rows, row => List.filled_by(@shape.columns, column => {
+    @rows[row][column].combined(other.rows[row][column], sign) else fail Overflow {}
+  }))
+
+  Sketch { seed: @seed, shape: @shape, rows }
 }

@@ -35,3 +35,61 @@ test "an overflow in any row leaves every row as it was" {
 
   expect 0 < refusals < 64
 }
+
+// With few keys, two updates often name the same one.
+type KeyNumber = u16 where it < 12
+data Event { key: KeyNumber, amount: i32 }
+
+// The multiplier spreads the keys over both bytes.
+fn key_of(number: KeyNumber) -> [u8; 2] { (number * 5003).be_bytes() }
+
+fn sketch_of(seed: u64, events: [Event], shape: Shape = small) -> Sketch {
+  var sketch = Sketch.new(seed, shape)
+  for event in events { sketch.add(key_of(event.key), event.amount) }
+  sketch
+}
+
+fn count_of(key: KeyNumber, events: [Event]) -> Int {
+  events.filter(event => event.key == key).sum(event => Int(event.amount))
+}
+
+test "a difference is the sketch of the net changes" (seed: u64, now: [Event], then: [Event]) {
+  var net = Sketch.new(seed, small)
+  for n in 0..12 {
+    key = KeyNumber(n)
+    net.add(key_of(key), count_of(key, now) - count_of(key, then))
+  }
+
+  expect sketch_of(seed, now).minus(sketch_of(seed, then)) == net
+}
+
+test "a sum is the sketch of both streams" (seed: u64, east: [Event], west: [Event]) {
+  expect sketch_of(seed, east).plus(sketch_of(seed, west)) == sketch_of(seed, east + west)
+}
+
+test "sketches with different seeds can't be combined" {
+  expect Sketch.new(1, small).minus(Sketch.new(2, small)) fails Mismatch.different_seeds
+  expect Sketch.new(1, small).plus(Sketch.new(2, small)) fails Mismatch.different_seeds
+}
+
+test "sketches with different shapes can't be combined" {
+  shape = each(
+    Shape { ..small, key_size: 3 },
+    Shape { ..small, rows: 4 },
+    Shape { ..small, rows: 4, columns: 3 },
+    Shape { ..small, columns: 5 },
+  )
+
+  expect Sketch.new(1, small).minus(Sketch.new(1, shape)) fails Mismatch.different_shapes
+  expect Sketch.new(1, shape).plus(Sketch.new(1, small)) fails Mismatch.different_shapes
+}
+
+test "combining refuses to overflow" {
+  var high = Sketch.new(1, small), low = Sketch.new(1, small)
+  high.add("ab", max_count)
+  low.add("ab", -1)
+  expect high.minus(low) fails Overflow {}
+  expect low.minus(high) fails Overflow {}
+  expect high.plus(high) fails Overflow {}
+  expect high.plus(low).minus(low) == high
+}
