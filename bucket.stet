@@ -62,6 +62,30 @@ pub fn Bucket.combined(self, other: Bucket, sign: Sign) -> Bucket? {
   Bucket { total, ones }
 }
 
+// Returns the largest change in a key that this bucket supports: the distance that all the counts
+// which the key belongs to have moved together. It's 0 if they didn't all move the same way.
+pub fn Bucket.support(self, key: [u8]) -> Int {
+  require key.size == @ones.size
+
+  var low: Int = @total, high: Int = @total
+  for at, byte in key {
+    for bit in 0..8 {
+      count = @side(at, bit, has_bit(byte, bit))
+      low = min(low, count)
+      high = max(high, count)
+    }
+  }
+
+  if low > 0 { low } else if high < 0 { high } else { 0 }
+}
+
+// Each bit splits the total in two sides: the keys that have it set, and those that don't.
+fn Bucket.side(self, at: Int, bit: Bit, is_set: Bool) -> Int {
+  require 0 <= at < @ones.size
+
+  if is_set { @ones[at][bit] } else { @total - @ones[at][bit] }
+}
+
 pub fn signed(n: Int, sign: Sign) -> Int {
   match sign {
     :plus => n

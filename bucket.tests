@@ -23,3 +23,24 @@ test "combining checks each bit's counter, and not just the total" {
   expect bucket.combined(bucket, :plus) is none
   expect bucket.combined(bucket, :minus) == Bucket.new(1)
 }
+
+fn bucket_of(changes: [(u8, Count)]) -> Bucket {
+  var bucket = Bucket.new(1)
+  for (key, amount) in changes { bucket.add([key], amount) }
+  bucket
+}
+
+test "a key can't borrow the support of a large neighbor" {
+  sign = each(1, -1)
+  bucket = bucket_of([(0b01, sign * 1000), (0b10, sign * 7)])
+  expect bucket.support([0b01]) == sign * 1000
+  expect bucket.support([0b10]) == sign * 7
+  expect bucket.support([0b11]) == sign * 7  // This one has a bit from each.
+  expect bucket.support([0b101]) == 0
+}
+
+test "a neighbor that moves the other way takes support away" {
+  bucket = bucket_of([(1, 100), (2, -30)])
+  expect bucket.support([1]) == 70
+  expect bucket.support([2]) == 0
+}

@@ -50,10 +50,7 @@ pub fn Sketch.new(seed: u64, shape: Shape) -> Sketch {
 
 // Adds to a key's count. The amount may be negative. A call that fails changes nothing.
 pub fn Sketch.add(edit self, key: [u8], amount: Int = 1) fails WrongKeySize | Overflow {
-  if key.size != @shape.key_size {
-    fail WrongKeySize { expected: @shape.key_size, found: key.size }
-  }
-
+  check_size(key, @shape)
   count = Count.of(amount) else fail Overflow {}
   hash = hash_key(@seed, key)
   for row, buckets in @rows {
@@ -83,4 +80,35 @@ fn Sketch.combined(self, other: Sketch, sign: Sign) -> Sketch fails Mismatch | O
   }))
 
   Sketch { seed: @seed, shape: @shape, rows }
+}
+
+// Returns the largest change in a key that most rows support, or 0 if they don't agree on any.
+pub fn Sketch.estimate(self, key: [u8]) -> Int fails WrongKeySize {
+  check_size(key, @shape)
+  @supported_change(key)
+}
+
+fn Sketch.supported_change(self, key: [u8]) -> Int {
+  require key.size == @shape.key_size
+
+  hash = hash_key(@seed, key)
+  majority_change(List.filled_by(@shape.rows, row => {
+    @rows[row][column_of(hash, row, @shape.columns)].support(key)
+  }))
+}
+
+// Returns the change furthest from zero that more than half of the votes reach. That's the median,
+// or with an even number of votes, the more cautious of the middle two.
+fn majority_change(votes: [Int]) -> Int {
+  require votes.size > 0
+
+  sorted = votes.sorted()
+  (low, high) = (sorted[(votes.size - 1) / 2], sorted[votes.size / 2])
+  if low > 0 { low } else if high < 0 { high } else { 0 }
+}
+
+fn check_size(key: [u8], shape: Shape) fails WrongKeySize {
+  if key.size != shape.key_size {
+    fail WrongKeySize { expected: shape.key_size, found: key.size }
+  }
 }

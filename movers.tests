@@ -93,3 +93,46 @@ test "combining refuses to overflow" {
   expect high.plus(high) fails Overflow {}
   expect high.plus(low).minus(low) == high
 }
+
+expect majority_change([9, 1, 5]) == 5
+expect majority_change([-9, 4, -5]) == -5
+expect majority_change([9, 0, -5]) == 0
+
+// Half of the rows aren't a majority.
+expect majority_change([9, 9, 0, 0]) == 0
+expect majority_change([-9, -9, 9, 9]) == 0
+expect majority_change([-9, -8, -7, 0]) == -7
+
+test "a key that's alone is estimated exactly" (seed: u64, event: Event) {
+  sketch = sketch_of(seed, [event])
+  for n in 0..12 {
+    expect sketch.estimate(key_of(KeyNumber(n))) == if n == event.key { event.amount } else { 0 }
+  }
+}
+
+test "a key of another size has no estimate" {
+  expect Sketch.new(1, small).estimate("abc") fails WrongKeySize { expected: 2, found: 3 }
+}
+
+// How far the other keys in a key's bucket moved, in all.
+fn noise(seed: u64, key: KeyNumber, row: Size, events: [Event]) -> Int {
+  own = column_of(hash_key(seed, key_of(key)), row, small.columns)
+  var total = 0
+  for n in 0..12 {
+    other = KeyNumber(n)
+    if other != key and column_of(hash_key(seed, key_of(other)), row, small.columns) == own {
+      total += count_of(other, events).abs()
+    }
+  }
+
+  total
+}
+
+fn median_noise(seed: u64, key: KeyNumber, events: [Event]) -> Int {
+  List.filled_by(3, row => noise(seed, key, row, events)).sorted()[1]
+}
+
+test "an estimate is off by at most the median noise" (seed: u64, key: KeyNumber, events: [Event]) {
+  error = sketch_of(seed, events).estimate(key_of(key)) - count_of(key, events)
+  expect error.abs() <= median_noise(seed, key, events)
+}
