@@ -79,6 +79,57 @@ pub fn Bucket.support(self, key: [u8]) -> Int {
   if low > 0 { low } else if high < 0 { high } else { 0 }
 }
 
+// Whether nothing here moved as far as the threshold. The total alone can't say, since a riser and
+// a faller may cancel in it.
+pub fn Bucket.is_quiet(self, threshold: Int) -> Bool {
+  if @total.abs() >= threshold { return false }
+  for at in 0..@ones.size {
+    for bit in 0..8 {
+      if max(@moved(at, bit, true), @moved(at, bit, false)) >= threshold { return false }
+    }
+  }
+
+  true
+}
+
+// Whether both sides of some bit moved as far as the threshold, which one key can't do.
+pub fn Bucket.is_divided(self, threshold: Int) -> Bool {
+  for at in 0..@ones.size {
+    for bit in 0..8 {
+      if min(@moved(at, bit, true), @moved(at, bit, false)) >= threshold { return true }
+    }
+  }
+
+  false
+}
+
+// Reads each bit from the side that moved further, or returns none if there's a tie. That gives the
+// key of a change that outweighs all the others together. Without one, it may give any key.
+pub fn Bucket.spelled_key(self) -> List<u8>? {
+  var key = List<u8>()
+  for at in 0..@ones.size { key.push(try @spelled_byte(at)) }
+  key
+}
+
+fn Bucket.spelled_byte(self, at: Int) -> u8? {
+  require 0 <= at < @ones.size
+
+  var byte: u8 = 0
+  for bit in 0..8 {
+    (set, clear) = (@moved(at, bit, true), @moved(at, bit, false))
+    if set == clear { return none }
+    if set > clear { byte |= u8(1) << bit }
+  }
+
+  byte
+}
+
+fn Bucket.moved(self, at: Int, bit: Bit, is_set: Bool) -> Int {
+  require 0 <= at < @ones.size
+
+  @side(at, bit, is_set).abs()
+}
+
 // Each bit splits the total in two sides: the keys that have it set, and those that don't.
 fn Bucket.side(self, at: Int, bit: Bit, is_set: Bool) -> Int {
   require 0 <= at < @ones.size

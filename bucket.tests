@@ -44,3 +44,29 @@ test "a neighbor that moves the other way takes support away" {
   expect bucket.support([1]) == 70
   expect bucket.support([2]) == 0
 }
+
+test "a change that outweighs the rest together spells its key" (key: u8, rest: [(u8, i32)]) {
+  sign = each(1, -1)
+  var bucket = bucket_of(rest.map(((other, amount)) => (other, Count(amount))))
+  bucket.add([key], sign * (rest.sum(((_, amount)) => Int(amount).abs()) + 1))
+  expect bucket.spelled_key() == [key]
+}
+
+test "a riser and a faller that cancel in the total aren't quiet, and spell nothing" {
+  bucket = bucket_of([(1, 50), (2, -50)])
+  expect bucket.total == 0
+  expect not bucket.is_quiet(50) and bucket.is_quiet(51)
+  expect bucket.is_divided(50) and not bucket.is_divided(51)
+  expect bucket.spelled_key() is none
+}
+
+test "one key never divides a bucket" (key: u8, amount: Count) {
+  expect not bucket_of([(key, amount)]).is_divided(1)
+}
+
+test "the largest counts can be read" {
+  bucket = bucket_of([(1, max_count), (0, -max_count), (0, -max_count)])
+  expect bucket.spelled_key() == [0]
+  expect bucket.support([0]) == -max_count
+  expect not bucket.is_quiet(2 * max_count) and bucket.is_quiet(Int.max_value())
+}
