@@ -15,6 +15,13 @@ pub data Shape { key_size: Positive, rows: Positive = 5, columns: Positive = 102
 
 pub type Sketch { pub readonly seed: u64, pub readonly shape: Shape, rows: List<List<Bucket>> }
 
+// The change is an estimate. It's positive for a riser, and negative for a faller.
+pub data Mover { key: List<u8>, change: Int }
+
+// Each list begins with its largest change. Crowded buckets, which are counted over all the rows,
+// may hide movers that aren't listed.
+pub data Report { risers: List<Mover>, fallers: List<Mover>, crowded_buckets: Int }
+
 pub data WrongKeySize { expected: Int, found: Int }
 
 WrongKeySize is Shown {
@@ -86,6 +93,40 @@ fn Sketch.combined(self, other: Sketch, sign: Sign) -> Sketch fails Mismatch | O
 pub fn Sketch.estimate(self, key: [u8]) -> Int fails WrongKeySize {
   check_size(key, @shape)
   @supported_change(key)
+}
+
+// Finds the keys whose counts seem to have changed by at least the threshold.
+pub fn Sketch.report(self, threshold: Positive) -> Report {
+  var candidates = Set<List<u8>>(), crowded_buckets = 0
+  for row in 0..@shape.rows {
+    for column in 0..@shape.columns {
+      bucket = @rows[row][column]
+      if bucket.is_quiet(threshold) { continue }
+      key = @decoded_key(row, column)
+      if key is none or bucket.is_divided(threshold) { crowded_buckets += 1 }
+      if key is some(found) { candidates.add(found) }
+    }
+  }
+
+  movers = candidates.map(key => Mover { key, change: @supported_change(key) })
+  Report {
+    risers: ranked(movers.filter(mover => mover.change >= threshold)),
+    fallers: ranked(movers.filter(mover => mover.change <= -threshold)),
+    crowded_buckets,
+  }
+}
+
+// Returns the key that a bucket spells, if it hashes back to that bucket. A mixture of several keys
+// seldom does.
+fn Sketch.decoded_key(self, row: Size, column: Size) -> List<u8>? {
+  require row < @shape.rows, column < @shape.columns
+
+  key = try @rows[row][column].spelled_key()
+  if column_of(hash_key(@seed, key), row, @shape.columns) == column { key } else { none }
+}
+
+fn ranked(movers: [Mover]) -> List<Mover> {
+  movers.sorted_by(mover => (-mover.change.abs(), mover.key[..]))
 }
 
 fn Sketch.supported_change(self, key: [u8]) -> Int {

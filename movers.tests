@@ -136,3 +136,95 @@ test "an estimate is off by at most the median noise" (seed: u64, key: KeyNumber
   error = sketch_of(seed, events).estimate(key_of(key)) - count_of(key, events)
   expect error.abs() <= median_noise(seed, key, events)
 }
+
+const empty_report = Report { risers: [], fallers: [], crowded_buckets: 0 }
+
+// All keys share its one bucket, and so hash back to it.
+const single_bucket = Shape { key_size: 2, rows: 1, columns: 1 }
+
+fn mover(key: Str, change: Int) -> Mover { Mover { key: copy key.bytes, change } }
+
+fn sketch_with(shape: Shape, changes: [Mover]) -> Sketch {
+  var sketch = Sketch.new(1, shape)
+  for it in changes { sketch.add(it.key, it.change) }
+  sketch
+}
+
+test "movers that reach the threshold are listed by size, and then by key" {
+  risers: List<Mover> = [mover("up", 900), mover("aa", 100), mover("ab", 100), mover("ba", 100)]
+  fallers: List<Mover> = [mover("dn", -700), mover("ad", -100)]
+  rest: List<Mover> = [mover("no", 99), mover("nn", -99)]
+  sketch = sketch_with(Shape { key_size: 2 }, risers + fallers + rest)
+  expect sketch.report(100) == Report { risers, fallers, crowded_buckets: 0 }
+}
+
+test "keys of any size are read back, even all zeros or all ones" {
+  key = List.filled(each(1, 4, 13, 37), u8(each(0, 0x5c, 0xff)))
+  riser = Mover { key, change: max_count }
+  sketch = sketch_with(Shape { key_size: key.size, rows: each(1, 2, 5), columns: 3 }, [riser])
+  expect sketch.report(1) == Report { ..empty_report, risers: [riser] }
+  expect sketch.report(Int.max_value()) == empty_report
+}
+
+test "identical periods report nothing" (seed: u64, events: [Event], threshold: Positive) {
+  changes = sketch_of(seed, events).minus(sketch_of(seed, events.reversed()))
+  expect changes.report(threshold) == empty_report
+}
+
+test "a riser and a faller that cancel in one bucket are counted as a crowd" {
+  sketch = sketch_with(single_bucket, [mover("up", 500), mover("dn", -500)])
+  expect sketch.report(100) == Report { ..empty_report, crowded_buckets: 1 }
+}
+
+test "a bucket that's read is still crowded if it hides a second mover" {
+  sketch = sketch_with(single_bucket, [mover("up", 5000), mover("me", 200)])
+  expect sketch.report(200)
+    == Report { risers: [mover("up", 5000)], fallers: [], crowded_buckets: 1 }
+  expect sketch.report(201) == Report { ..empty_report, risers: [mover("up", 5000)] }
+}
+
+test "a key that doesn't hash back isn't reported, even if its own bucket supports it" {
+  var sketch = Sketch.new(1, Shape { key_size: 2, rows: 1, columns: 2 })
+  home = column_of(hash_key(1, "up"), 0, 2)
+  sketch.rows[0][home].add("up", 500)
+  sketch.rows[0][home].add("me", 500)
+  sketch.rows[0][1 - home].add("up", 500)
+  expect sketch.estimate("up") == 500
+  expect sketch.report(100) == Report { ..empty_report, crowded_buckets: 2 }
+}
+
+test "a key is reported only if more than half of the rows support it" {
+  rows = each(1..=6)
+  supporters = each(0..=rows)
+  change = each(500, -500)
+  var sketch = Sketch.new(1, Shape { ..small, rows })
+  for row in 0..supporters {
+    sketch.rows[row][column_of(hash_key(1, "up"), row, small.columns)].add("up", change)
+  }
+
+  report = sketch.report(100)
+  expect report.risers + report.fallers
+    == if 2 * supporters > rows { [mover("up", change)] } else { [] }
+}
+
+test "a change that clears the noise is reported once" (
+  seed: u64,
+  events: [Event],
+  threshold: Positive,
+) {
+  report = sketch_of(seed, events).report(threshold)
+  for n in 0..12 {
+    key = KeyNumber(n)
+    change = count_of(key, events)
+    if change.abs() - median_noise(seed, key, events) >= threshold {
+      listed = if change > 0 { report.risers } else { report.fallers }
+      expect listed.count(it => it.key == key_of(key)) == 1
+    }
+  }
+}
+
+test "a lower threshold never drops a mover" (seed: u64, events: [Event], threshold: Positive) {
+  sketch = sketch_of(seed, events)
+  (few, many) = (sketch.report(threshold), sketch.report(threshold.ceil_div(2)))
+  expect few.risers.all(it => many.risers.has(it)) and few.fallers.all(it => many.fallers.has(it))
+}
