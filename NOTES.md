@@ -1,9 +1,9 @@
 # Notes
 
 ## Open questions about the spec
-- **When does a row "support" a key?** The spec doesn't say. Here, a row supports a change if the
-  total of the key's bucket, and the key's own side of every bit there, all moved at least that far
-  in that direction. The total alone would let any key borrow the support of a large neighbor.
+- **When does a row "support" a key?** The spec doesn't say. Here, it does if the total of the key's
+  bucket, and the key's own side of every bit there, all moved by the threshold or more, in the
+  reported direction. The total alone would let any key borrow the support of a large neighbor.
 - **Can a bucket be read and still be "too crowded"?** Here it can. If one change dominates a bucket
   and hides a second that reaches the threshold, the first is read, and the bucket counts as crowded.
 

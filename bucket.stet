@@ -62,21 +62,22 @@ pub fn Bucket.combined(self, other: Bucket, sign: Sign) -> Bucket? {
   Bucket { total, ones }
 }
 
-// Returns the largest change in a key that this bucket supports: the distance that all the counts
-// which the key belongs to have moved together. It's 0 if they didn't all move the same way.
-pub fn Bucket.support(self, key: [u8]) -> Int {
+// Whether every count that the key belongs to moved at least as far as `change`, and the same way.
+// The total alone would let any key borrow the support of a large neighbor.
+pub fn Bucket.supports(self, key: [u8], change: Int) -> Bool {
   require key.size == @ones.size
 
-  var low: Int = @total, high: Int = @total
   for at, byte in key {
     for bit in 0..8 {
-      count = @side(at, bit, has_bit(byte, bit))
-      low = min(low, count)
-      high = max(high, count)
+      if not reaches(@side(at, bit, has_bit(byte, bit)), change) { return false }
     }
   }
 
-  if low > 0 { low } else if high < 0 { high } else { 0 }
+  reaches(@total, change)
+}
+
+fn reaches(count: Int, change: Int) -> Bool {
+  if change > 0 { count >= change } else { count <= change }
 }
 
 // Whether nothing here moved as far as the threshold. The total alone can't say, since a riser and

@@ -33,16 +33,17 @@ fn bucket_of(changes: [(u8, Count)]) -> Bucket {
 test "a key can't borrow the support of a large neighbor" {
   sign = each(1, -1)
   bucket = bucket_of([(0b01, sign * 1000), (0b10, sign * 7)])
-  expect bucket.support([0b01]) == sign * 1000
-  expect bucket.support([0b10]) == sign * 7
-  expect bucket.support([0b11]) == sign * 7  // This one has a bit from each.
-  expect bucket.support([0b101]) == 0
+  expect bucket.supports([0b01], sign * 1000) and not bucket.supports([0b01], sign * 1001)
+  expect bucket.supports([0b10], sign * 7) and not bucket.supports([0b10], sign * 8)
+  expect not bucket.supports([0b11], sign * 8)  // This one has a bit from each.
+  expect not bucket.supports([0b101], sign)
+  expect not bucket.supports([0b01], -sign)
 }
 
 test "a neighbor that moves the other way takes support away" {
   bucket = bucket_of([(1, 100), (2, -30)])
-  expect bucket.support([1]) == 70
-  expect bucket.support([2]) == 0
+  expect bucket.supports([1], 70) and not bucket.supports([1], 71)
+  expect not bucket.supports([2], -1)
 }
 
 test "a change that outweighs the rest together spells its key" (key: u8, rest: [(u8, i32)]) {
@@ -67,6 +68,6 @@ test "one key never divides a bucket" (key: u8, amount: Count) {
 test "the largest counts can be read" {
   bucket = bucket_of([(1, max_count), (0, -max_count), (0, -max_count)])
   expect bucket.spelled_key() == [0]
-  expect bucket.support([0]) == -max_count
+  expect bucket.supports([0], -max_count) and not bucket.supports([0], -max_count - 1)
   expect not bucket.is_quiet(2 * max_count) and bucket.is_quiet(Int.max_value())
 }

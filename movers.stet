@@ -89,10 +89,10 @@ fn Sketch.combined(self, other: Sketch, sign: Sign) -> Sketch fails Mismatch | O
   Sketch { seed: @seed, shape: @shape, rows }
 }
 
-// Returns the largest change in a key that most rows support, or 0 if they don't agree on any.
+// Estimates any key's change, whether or not it would be reported. Its neighbors' changes blur it.
 pub fn Sketch.estimate(self, key: [u8]) -> Int fails WrongKeySize {
   check_size(key, @shape)
-  @supported_change(key)
+  @median_total(key)
 }
 
 // Finds the keys whose counts seem to have changed by at least the threshold.
@@ -108,10 +108,9 @@ pub fn Sketch.report(self, threshold: Positive) -> Report {
     }
   }
 
-  movers = candidates.map(key => Mover { key, change: @supported_change(key) })
   Report {
-    risers: ranked(movers.filter(mover => mover.change >= threshold)),
-    fallers: ranked(movers.filter(mover => mover.change <= -threshold)),
+    risers: @movers_among(candidates, threshold),
+    fallers: @movers_among(candidates, -threshold),
     crowded_buckets,
   }
 }
@@ -125,26 +124,41 @@ fn Sketch.decoded_key(self, row: Size, column: Size) -> List<u8>? {
   if column_of(hash_key(@seed, key), row, @shape.columns) == column { key } else { none }
 }
 
-fn ranked(movers: [Mover]) -> List<Mover> {
+// Lists the candidates for which most rows support the given change, with the largest first.
+fn Sketch.movers_among(self, candidates: Set<List<u8>>, change: Int) -> List<Mover> {
+  var movers = List<Mover>()
+  for key in candidates {
+    if @is_supported(key, change) { movers.push(Mover { key, change: @median_total(key) }) }
+  }
+
   movers.sorted_by(mover => (-mover.change.abs(), mover.key[..]))
 }
 
-fn Sketch.supported_change(self, key: [u8]) -> Int {
+fn Sketch.is_supported(self, key: [u8], change: Int) -> Bool {
   require key.size == @shape.key_size
 
   hash = hash_key(@seed, key)
-  majority_change(List.filled_by(@shape.rows, row => {
-    @rows[row][column_of(hash, row, @shape.columns)].support(key)
-  }))
+  var supporters = 0
+  for row, buckets in @rows {
+    if buckets[column_of(hash, row, @shape.columns)].supports(key, change) { supporters += 1 }
+  }
+
+  supporters > @shape.rows / 2
 }
 
-// Returns the change furthest from zero that more than half of the votes reach. That's the median,
-// or with an even number of votes, the more cautious of the middle two.
-fn majority_change(votes: [Int]) -> Int {
-  require votes.size > 0
+fn Sketch.median_total(self, key: [u8]) -> Int {
+  hash = hash_key(@seed, key)
+  median(
+    List.filled_by(@shape.rows, row => Int(@rows[row][column_of(hash, row, @shape.columns)].total))
+  )
+}
 
-  sorted = votes.sorted()
-  (low, high) = (sorted[(votes.size - 1) / 2], sorted[votes.size / 2])
+// With an even number of totals, this is the number nearest to zero between the middle two.
+fn median(totals: [Int]) -> Int {
+  require totals.size > 0
+
+  sorted = totals.sorted()
+  (low, high) = (sorted[(totals.size - 1) / 2], sorted[totals.size / 2])
   if low > 0 { low } else if high < 0 { high } else { 0 }
 }
 
