@@ -20,6 +20,11 @@ pub fn Bucket.new(key_size: Size) -> Bucket {
   Bucket { total: 0, ones: List.filled(key_size, [0; 8]) }
 }
 
+// Starts to load the counters into the processor's cache.
+pub fn Bucket.prefetch(self) {
+  for at in 0..@ones.size { @ones.prefetch(at) }
+}
+
 // Whether every counter would still be a Count after `add`.
 pub simd fn Bucket.has_room(self, key: [u8], amount: Count) -> Bool {
   require key.size == @ones.size

@@ -60,6 +60,9 @@ pub fn Sketch.add(edit self, key: [u8], amount: Int = 1) fails WrongKeySize | Ov
   check_size(key, @shape)
   count = Count.of(amount) else fail Overflow {}
   hash = hash_key(@seed, key)
+
+  // A wide sketch doesn't fit in the cache, so wait for all the rows' memory at once.
+  for row, buckets in @rows { buckets[column_of(hash, row, @shape.columns)].prefetch() }
   for row, buckets in @rows {
     if not buckets[column_of(hash, row, @shape.columns)].has_room(key, count) { fail Overflow {} }
   }

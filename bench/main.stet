@@ -1,0 +1,47 @@
+// Times each call, and shows how many planted changes are found as the sketch gets wider.
+import movers { Shape, Sketch }
+import random
+
+const keys = 1_000_000
+const planted = 200
+const threshold = 1000
+
+// Every key's count wobbles by up to 10. The first few also rise or fall, by 1,500 or more.
+fn planted_change(n: Int) -> Int {
+  if n >= planted { 0 } else if n % 2 == 0 { 1500 + 50 * n } else { -1500 - 50 * n }
+}
+
+fn key_of(n: Int) -> [u8; 8] { (u64(n) *% 0x9e37_79b9_7f4a_7c15).be_bytes() }
+
+fn measure(columns: Int) {
+  var earlier = Sketch.new(1, Shape { key_size: 8, columns })
+  var later = copy earlier, rng = random.new(1)
+  start = Clock.monotonic()
+  for n in 0..keys {
+    earlier.add(key_of(n), 20_000)
+    later.add(key_of(n), 20_000 + planted_change(n) + rng.between(-10, 10))
+  }
+
+  added = Clock.monotonic()
+  changes = later.minus(earlier)
+  subtracted = Clock.monotonic()
+  report = changes.report(threshold)
+  reported = Clock.monotonic()
+
+  truth = Map.of_pairs(List.filled_by(planted, n => (copy key_of(n)[..], planted_change(n))))
+  listed = report.risers + report.fallers
+  errors = listed.filter_map(mover => ((try truth.get(mover.key)) - mover.change).abs())
+  Console.print("{columns} columns")
+  Console.print(
+    "  add {(added - start).micros() * 1000 / (2 * keys)}ns, "
+      + "minus {subtracted - added}, report {reported - subtracted}"
+  )
+  Console.print(
+    "  found {errors.size} of {planted}, {listed.size - errors.size} false, "
+      + "median error {errors.sorted().get(errors.size / 2) else 0}, {report.crowded_buckets} crowded"
+  )
+}
+
+fn main() {
+  for columns in [64, 256, 1024, 4096] { measure(columns) }
+}
