@@ -1,0 +1,16 @@
+import system { FakeLog, FakeStdout }
+
+test "the demo finds the three clients that changed" {
+  set_time_limit(120s)
+  var stdout = FakeStdout.new()
+  code = with Console = edit stdout, Log = FakeLog.new() { main() }
+  expect code == 0
+  expect stdout.out.utf8_lossy().lines() == [
+    "Rising",
+    "  203.0.113.7       8,990",
+    "  198.51.100.23     2,511",
+    "Falling",
+    "  192.0.2.44       -3,991",
+    "0 buckets were too crowded to read",
+  ]
+}

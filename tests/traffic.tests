@@ -1,0 +1,37 @@
+// Uses the package as a caller would, on thousands of keys.
+import movers { Shape, Sketch }
+import random
+
+const shape = Shape { key_size: 4, columns: 256 }
+
+// Consecutive keys share most of their bits, which is the hard case for telling them apart.
+fn key_of(n: Int) -> [u8; 4] { u32(n).be_bytes() }
+
+// Each of 5,000 keys wobbles by up to 10 around a steady count. Some change by much more.
+fn changes_with(seed: u64, planted: Map<Int, Int>) -> Sketch {
+  var earlier = Sketch.new(seed, shape), later = Sketch.new(seed, shape), rng = random.new(seed)
+  for n in 0..5000 {
+    steady = 10_000 + 1_000_000_000 / (n + 1)
+    earlier.add(key_of(n), steady)
+    later.add(key_of(n), steady + rng.between(-10, 10) + (planted.get(n) else 0))
+  }
+
+  later.minus(earlier)
+}
+
+test "rare keys that moved are found, and the common ones that held steady aren't" {
+  planted = Map.of_pairs([(4000, 5000), (4001, 2000), (3333, 800), (4002, -4000), (2500, -900)])
+  report = changes_with(u64(each(1..=3)), planted).report(500)
+  expect report.risers.map(it => it.key.be32(0)) == [4000, 4001, 3333]
+  expect report.fallers.map(it => it.key.be32(0)) == [4002, 2500]
+  for mover in report.risers + report.fallers {
+    change = planted.get(Int(mover.key.be32(0) else never)) else never
+    expect (mover.change - change).abs() <= 100
+  }
+}
+
+test "a sketch with far too many movers says that it's crowded" {
+  planted = Map.of_pairs(List.filled_by(5000, n => (n, if n % 2 == 0 { 1000 } else { -1000 })))
+  report = changes_with(1, planted).report(500)
+  expect report.crowded_buckets == shape.rows * shape.columns
+}
