@@ -5,9 +5,12 @@ pub const max_count = (1 << 62) - 1
 
 pub type Count = Int where -max_count <= it <= max_count
 
-pub type Sign = plus | minus
+pub table Sign | factor: Int {
+  plus         | 1
+  minus        | -1
+}
 
-type Bit = Int where 0 <= it < 8
+pub type Bit = Int where 0 <= it < 8
 
 // ones[at][bit] is the part of the total that came from keys with that bit set in byte `at`. Those
 // are Ints and not Counts, because a range test on each store keeps `add` from being vectorized.
@@ -17,6 +20,9 @@ pub type Bucket { pub readonly total: Count, pub readonly ones: List<[Int; 8]> }
   }
 
 pub fn Bucket.new(key_size: Size) -> Bucket {
+  claim result.ones.size == key_size
+  claim every part: Part { result.counter(part) == 0 }
+
   Bucket { total: 0, ones: List.filled(key_size, [0; 8]) }
 }
 
@@ -28,9 +34,14 @@ pub fn Bucket.prefetch(self) {
 // Whether every counter would still be a Count after `add`.
 pub simd fn Bucket.has_room(self, key: [u8], amount: Count) -> Bool {
   require key.size == @ones.size
+  claim result == @can_hold(key, amount)
 
   var overflows = [0; 8]
   for at, byte in key {
+    invariant every b in 0..8 {
+      (overflows[b] == 0) == every a in 0..at { is_count(@ones[a][b] + share(key[a], b, amount)) }
+    }
+
     counters = @ones[at]
     for bit in 0..8 {
       sum = counters[bit] +% share(byte, bit, amount)
@@ -41,12 +52,24 @@ pub simd fn Bucket.has_room(self, key: [u8], amount: Count) -> Bool {
   is_count(@total + amount) and overflows.all(flag => flag == 0)
 }
 
-// Call `has_room` first. It's what keeps the unguarded additions here from wrapping.
+// The additions are unguarded so that they can be vectorized. The claim shows that none wraps.
 pub simd fn Bucket.add(edit self, key: [u8], amount: Count) {
   require key.size == @ones.size
+  proved require @can_hold(key, amount)
+  claim @ones.size == key.size
+  claim every part: Part {
+    @counter(part) == (old self).counter(part) + if feeds(key, part) { amount } else { 0 }
+  }
 
   @total += amount
   for at, byte in key {
+    invariant @ones.size == key.size
+    invariant every a in 0..key.size {
+      every b in 0..8 {
+        @ones[a][b] == (old @ones)[a][b] + if a < at { share(key[a], b, amount) } else { 0 }
+      }
+    }
+
     edit counters = @ones[at]
     for bit in 0..8 { counters[bit] = counters[bit] +% share(byte, bit, amount) }
   }
@@ -55,13 +78,26 @@ pub simd fn Bucket.add(edit self, key: [u8], amount: Count) {
 // Adds another bucket's counters to this one's, or subtracts them. Returns none on an overflow.
 pub fn Bucket.combined(self, other: Bucket, sign: Sign) -> Bucket? {
   require other.ones.size == @ones.size
+  claim (result is not none) == @can_combine(other, sign)
+  claim if result is some(bucket) {
+    bucket.ones.size == @ones.size and every part: Part {
+      bucket.counter(part) == @counter(part) + sign.factor * other.counter(part)
+    }
+  }
 
-  total = try Count.of(@total + signed(other.total, sign))
+  total = try Count.of(@total + sign.factor * other.total)
   var ones = copy @ones
   for at in 0..ones.size {
-    for bit in 0..8 {
-      ones[at][bit] = try Count.of(@ones[at][bit] + signed(other.ones[at][bit], sign))
+    invariant every a in 0..at {
+      every b in 0..8 { ones[a][b] == @ones[a][b] + sign.factor * other.ones[a][b] }
     }
+
+    var counters = [0; 8]
+    for bit in 0..8 {
+      counters[bit] = try Count.of(@ones[at][bit] + sign.factor * other.ones[at][bit])
+    }
+
+    ones[at] = counters
   }
 
   Bucket { total, ones }
@@ -130,30 +166,67 @@ fn Bucket.spelled_byte(self, at: Int) -> u8? {
   byte
 }
 
-fn Bucket.moved(self, at: Int, bit: Bit, is_set: Bool) -> Int {
+fn Bucket.moved(self, at: Int, bit: Bit, value: Bool) -> Int {
   require 0 <= at < @ones.size
 
-  @side(at, bit, is_set).abs()
+  @side(at, bit, value).abs()
 }
 
 // Each bit splits the total in two sides: the keys that have it set, and those that don't.
-fn Bucket.side(self, at: Int, bit: Bit, is_set: Bool) -> Int {
+fn Bucket.side(self, at: Int, bit: Bit, value: Bool) -> Int {
   require 0 <= at < @ones.size
 
-  if is_set { @ones[at][bit] } else { @total - @ones[at][bit] }
-}
-
-pub fn signed(n: Int, sign: Sign) -> Int {
-  match sign {
-    :plus => n
-    :minus => -n
-  }
+  if value { @ones[at][bit] } else { @total - @ones[at][bit] }
 }
 
 fn share(byte: u8, bit: Bit, amount: Count) -> Count {
   if has_bit(byte, bit) { amount } else { 0 }
 }
 
-fn has_bit(byte: u8, bit: Bit) -> Bool { (Int(byte) & (1 << bit)) != 0 }
+fn has_bit(byte: u8, bit: Bit) -> Bool {
+  claim result == is_set(byte, bit)
+
+  (Int(byte) & (1 << bit)) != 0
+}
 
 fn is_count(n: Int) -> Bool { -max_count <= n <= max_count }
+
+// The claims are written in terms of these definitions.
+
+// Names one of a bucket's counters.
+pub type Part = total | ones(Size, Bit)
+
+pub spec fn Bucket.counter(self, part: Part) -> Int {
+  match part {
+    :total => @total
+    :ones(at, bit) => if at < @ones.size { @ones[at][bit] } else { 0 }
+  }
+}
+
+// Whether a counter includes a key's amounts, if the key is in its bucket.
+pub spec fn feeds(key: [u8], part: Part) -> Bool {
+  match part {
+    :total => true
+    :ones(at, bit) => at < key.size and is_set(key[at], bit)
+  }
+}
+
+pub spec fn is_set(byte: u8, bit: Bit) -> Bool { (byte >> bit) % 2 == 1 }
+
+pub spec fn fits(n: Int) -> Bool { -(1 << 62) < n < 1 << 62 }
+
+pub spec fn Bucket.can_hold(self, key: [u8], amount: Int) -> Bool {
+  key.size == @ones.size and fits(@total + amount) and every at in 0..key.size {
+    every bit in 0..8 {
+      if is_set(key[at], bit) { fits(@ones[at][bit] + amount) }
+    }
+  }
+}
+
+pub spec fn Bucket.can_combine(self, other: Bucket, sign: Sign) -> Bool {
+  other.ones.size == @ones.size
+    and fits(@total + sign.factor * other.total)
+    and every at in 0..@ones.size {
+      every bit in 0..8 { fits(@ones[at][bit] + sign.factor * other.ones[at][bit]) }
+    }
+}

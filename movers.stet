@@ -2,7 +2,7 @@
 
 pub module
 
-import ./bucket { Bucket, Count, Sign }
+import ./bucket { Bucket, Count, Part, Sign, feeds, fits }
 import ./hashing { column_of, hash_key }
 
 // No amount or counter can be further from zero than this, which is 2^62 - 1.
@@ -14,6 +14,11 @@ pub type Positive = Int where it >= 1
 pub data Shape { key_size: Positive, rows: Positive = 5, columns: Positive = 1024 }
 
 pub type Sketch { pub readonly seed: u64, pub readonly shape: Shape, rows: List<List<Bucket>> }
+  claim @rows.size == @shape.rows
+  claim every buckets in @rows { buckets.size == @shape.columns }
+  claim every buckets in @rows {
+    every it in buckets { it.ones.size == @shape.key_size }
+  }
 
 // The change is an estimate. It's positive for a riser, and negative for a faller.
 pub data Mover { key: List<u8>, change: Int }
@@ -51,12 +56,33 @@ Mismatch is Shown {
 
 // Returns an empty sketch. Sketches that will be combined need the same seed and shape.
 pub fn Sketch.new(seed: u64, shape: Shape) -> Sketch {
+  claim result.seed == seed and result.shape == shape
+  claim every cell: Cell { result.counter(cell) == 0 }
+
   row = List.filled(shape.columns, Bucket.new(shape.key_size))
   Sketch { seed, shape, rows: List.filled(shape.rows, row) }
 }
 
 // Adds to a key's count. The amount may be negative. A call that fails changes nothing.
 pub fn Sketch.add(edit self, key: [u8], amount: Int = 1) fails WrongKeySize | Overflow {
+  claim @seed == old @seed and @shape == old @shape
+  claim if key.size != @shape.key_size {
+    fails WrongKeySize
+  } else if (old self).can_hold(key, amount) {
+    succeeds
+  } else {
+    fails Overflow
+  }
+
+  claim if fails { identical(self, old self) }
+  claim if succeeds {
+    every cell: Cell {
+      @counter(cell)
+        == (old self).counter(cell)
+          + if is_counted_in(@seed, @shape, key, cell) { amount } else { 0 }
+    }
+  }
+
   check_size(key, @shape)
   count = Count.of(amount) else fail Overflow {}
   hash = hash_key(@seed, key)
@@ -68,21 +94,57 @@ pub fn Sketch.add(edit self, key: [u8], amount: Int = 1) fails WrongKeySize | Ov
   }
 
   for row in 0..@rows.size {
+    invariant every r in row..@rows.size { identical(@rows[r], (old @rows)[r]) }
+    invariant every cell: Cell {
+      @counter(cell)
+        == (old self).counter(cell)
+          + if cell.row < row and is_counted_in(@seed, @shape, key, cell) { amount } else { 0 }
+    }
+
     @rows[row][column_of(hash, row, @shape.columns)].add(key, count)
   }
 }
 
 // Returns the sketch of each key's net change since an earlier period.
 pub fn Sketch.minus(self, earlier: Sketch) -> Sketch fails Mismatch | Overflow {
+  claim (fails Mismatch) == (@seed != earlier.seed or @shape != earlier.shape)
+  claim if succeeds { result.seed == @seed and result.shape == @shape }
+  claim if succeeds {
+    every cell: Cell {
+      result.counter(cell) == @counter(cell) - earlier.counter(cell)
+    }
+  }
+
   @combined(earlier, :minus)
 }
 
 // Returns the sketch of both streams together, such as two servers' shares of one period.
 pub fn Sketch.plus(self, other: Sketch) -> Sketch fails Mismatch | Overflow {
+  claim (fails Mismatch) == (@seed != other.seed or @shape != other.shape)
+  claim if succeeds { result.seed == @seed and result.shape == @shape }
+  claim if succeeds {
+    every cell: Cell { result.counter(cell) == @counter(cell) + other.counter(cell) }
+  }
+
   @combined(other, :plus)
 }
 
 fn Sketch.combined(self, other: Sketch, sign: Sign) -> Sketch fails Mismatch | Overflow {
+  claim if @seed != other.seed or @shape != other.shape {
+    fails Mismatch
+  } else if @can_combine(other, sign) {
+    succeeds
+  } else {
+    fails Overflow
+  }
+
+  claim if succeeds { result.seed == @seed and result.shape == @shape }
+  claim if succeeds {
+    every cell: Cell {
+      result.counter(cell) == @counter(cell) + sign.factor * other.counter(cell)
+    }
+  }
+
   if other.seed != @seed { fail Mismatch.different_seeds }
   if other.shape != @shape { fail Mismatch.different_shapes }
   rows = List.filled_by(@shape.rows, row => List.filled_by(@shape.columns, column => {
@@ -168,5 +230,43 @@ fn median(totals: [Int]) -> Int {
 fn check_size(key: [u8], shape: Shape) fails WrongKeySize {
   if key.size != shape.key_size {
     fail WrongKeySize { expected: shape.key_size, found: key.size }
+  }
+}
+
+// The claims are written in terms of these definitions.
+
+// Names one of a sketch's counters.
+internal data Cell { row: Size, column: Size, part: Part }
+
+internal spec fn Sketch.counter(self, cell: Cell) -> Int {
+  if cell.row < @rows.size and cell.column < @rows[cell.row].size {
+    @rows[cell.row][cell.column].counter(cell.part)
+  } else {
+    0
+  }
+}
+
+// Whether a counter includes a key's amounts.
+internal spec fn is_counted_in(seed: u64, shape: Shape, key: [u8], cell: Cell) -> Bool {
+  cell.row < shape.rows
+    and cell.column == home(seed, shape, key, cell.row)
+    and feeds(key, cell.part)
+}
+
+// The column that a key hashes to.
+spec fn home(seed: u64, shape: Shape, key: [u8], row: Size) -> Int {
+  column_of(hash_key(seed, key), row, shape.columns)
+}
+
+spec fn Sketch.can_hold(self, key: [u8], amount: Int) -> Bool {
+  fits(amount)
+    and every row, buckets in @rows { buckets[home(@seed, @shape, key, row)].can_hold(key, amount) }
+}
+
+spec fn Sketch.can_combine(self, other: Sketch, sign: Sign) -> Bool {
+  @shape == other.shape and every row in 0..@shape.rows {
+    every column in 0..@shape.columns {
+      @rows[row][column].can_combine(other.rows[row][column], sign)
+    }
   }
 }
