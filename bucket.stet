@@ -230,3 +230,16 @@ pub spec fn Bucket.can_combine(self, other: Bucket, sign: Sign) -> Bool {
       every bit in 0..8 { fits(@ones[at][bit] + sign.factor * other.ones[at][bit]) }
     }
 }
+
+// A bucket holds nothing but its counters.
+pub proof fn counters_decide(a: Bucket, b: Bucket) {
+  require a.ones.size == b.ones.size, every part: Part { a.counter(part) == b.counter(part) }
+  claim a == b
+
+  prove a.counter(:total) == b.counter(:total)
+  prove every at in 0..a.ones.size {
+    every bit in 0..8 { a.ones[at][bit] == b.ones[at][bit] }
+  } by {
+    prove a.counter(:ones(at, bit)) == b.counter(:ones(at, bit))
+  }
+}

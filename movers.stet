@@ -270,3 +270,22 @@ spec fn Sketch.can_combine(self, other: Sketch, sign: Sign) -> Bool {
     }
   }
 }
+
+// A sketch holds nothing but its seed, its shape and its counters.
+internal proof fn counters_decide(a: Sketch, b: Sketch) {
+  require a.seed == b.seed, a.shape == b.shape
+  require every cell: Cell { a.counter(cell) == b.counter(cell) }
+  claim a == b
+
+  prove every row in 0..a.rows.size {
+    every column in 0..a.rows[row].size { a.rows[row][column] == b.rows[row][column] }
+  } by {
+    prove every part: Part {
+      a.rows[row][column].counter(part) == b.rows[row][column].counter(part)
+    } by {
+      prove a.counter(Cell { row, column, part }) == b.counter(Cell { row, column, part })
+    }
+
+    bucket.counters_decide(a.rows[row][column], b.rows[row][column])
+  }
+}
