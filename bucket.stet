@@ -107,6 +107,7 @@ pub fn Bucket.combined(self, other: Bucket, sign: Sign) -> Bucket? {
 // The total alone would let any key borrow the support of a large neighbor.
 pub fn Bucket.supports(self, key: [u8], change: Int) -> Bool {
   require key.size == @ones.size
+  claim result == @backs(key, change)
 
   for at, byte in key {
     for bit in 0..8 {
@@ -124,6 +125,8 @@ fn reaches(count: Int, change: Int) -> Bool {
 // Whether nothing here moved as far as the threshold. The total alone can't say, since a riser and
 // a faller may cancel in it.
 pub fn Bucket.is_quiet(self, threshold: Int) -> Bool {
+  claim result == @stays_under(threshold)
+
   if @total.abs() >= threshold { return false }
   for at in 0..@ones.size {
     for bit in 0..8 {
@@ -136,6 +139,8 @@ pub fn Bucket.is_quiet(self, threshold: Int) -> Bool {
 
 // Whether both sides of some bit moved as far as the threshold, which one key can't do.
 pub fn Bucket.is_divided(self, threshold: Int) -> Bool {
+  claim result == @moves_on_both_sides(threshold)
+
   for at in 0..@ones.size {
     for bit in 0..8 {
       if min(@moved(at, bit, true), @moved(at, bit, false)) >= threshold { return true }
@@ -148,13 +153,32 @@ pub fn Bucket.is_divided(self, threshold: Int) -> Bool {
 // Reads each bit from the side that moved further, or returns none if there's a tie. That gives the
 // key of a change that outweighs all the others together. Without one, it may give any key.
 pub fn Bucket.spelled_key(self) -> List<u8>? {
+  claim if result is some(key) { @spells(key) }
+  claim every key: List<u8> {
+    if @spells(key) { result == some(key) }
+  }
+
   var key = List<u8>()
-  for at in 0..@ones.size { key.push(try @spelled_byte(at)) }
+  for at in 0..@ones.size {
+    invariant key.size == at and every a in 0..at { @spells_byte(a, key[a]) }
+    invariant every a in 0..at {
+      every other: u8 {
+        if @spells_byte(a, other) { other == key[a] }
+      }
+    }
+
+    key.push(try @spelled_byte(at))
+  }
+
   key
 }
 
 fn Bucket.spelled_byte(self, at: Int) -> u8? {
   require 0 <= at < @ones.size
+  claim if result is some(byte) { @spells_byte(at, byte) }
+  claim every byte: u8 {
+    if @spells_byte(at, byte) { result == some(byte) }
+  }
 
   var byte: u8 = 0
   for bit in 0..8 {
@@ -229,6 +253,53 @@ pub spec fn Bucket.can_combine(self, other: Bucket, sign: Sign) -> Bool {
     and every at in 0..@ones.size {
       every bit in 0..8 { fits(@ones[at][bit] + sign.factor * other.ones[at][bit]) }
     }
+}
+
+// The part of the total that came from keys whose bit has the given value.
+pub spec fn Bucket.total_where(self, at: Size, bit: Bit, value: Bool) -> Int {
+  if value { @counter(:ones(at, bit)) } else { @total - @counter(:ones(at, bit)) }
+}
+
+pub spec fn Bucket.backs(self, key: [u8], change: Int) -> Bool {
+  goes_as_far(@total, change) and every at in 0..key.size {
+    every bit in 0..8 {
+      goes_as_far(@total_where(at, bit, is_set(key[at], bit)), change)
+    }
+  }
+}
+
+pub spec fn goes_as_far(count: Int, change: Int) -> Bool {
+  0 < change <= count or count <= change <= 0
+}
+
+pub spec fn Bucket.stays_under(self, threshold: Int) -> Bool {
+  @total.abs() < threshold and every at in 0..@ones.size {
+    every bit in 0..8 {
+      @total_where(at, bit, true).abs() < threshold
+        and @total_where(at, bit, false).abs() < threshold
+    }
+  }
+}
+
+pub spec fn Bucket.moves_on_both_sides(self, threshold: Int) -> Bool {
+  any at in 0..@ones.size {
+    any bit in 0..8 {
+      @total_where(at, bit, true).abs() >= threshold
+        and @total_where(at, bit, false).abs() >= threshold
+    }
+  }
+}
+
+// Whether the key is on the side that moved further, for every bit.
+pub spec fn Bucket.spells(self, key: [u8]) -> Bool {
+  key.size == @ones.size and every at in 0..key.size { @spells_byte(at, key[at]) }
+}
+
+pub spec fn Bucket.spells_byte(self, at: Size, byte: u8) -> Bool {
+  every bit in 0..8 {
+    @total_where(at, bit, is_set(byte, bit)).abs()
+      > @total_where(at, bit, not is_set(byte, bit)).abs()
+  }
 }
 
 // A bucket holds nothing but its counters.
