@@ -162,9 +162,37 @@ pub fn Sketch.estimate(self, key: [u8]) -> Int fails WrongKeySize {
 
 // Finds the keys whose counts seem to have changed by at least the threshold.
 pub fn Sketch.report(self, threshold: Positive) -> Report {
+  claim every key: List<u8> {
+    lists(result.risers, key) == (@is_read(key, threshold) and @has_majority(key, threshold))
+  }
+
+  claim every key: List<u8> {
+    lists(result.fallers, key) == (@is_read(key, threshold) and @has_majority(key, -threshold))
+  }
+
+  claim result.crowded_buckets
+    == range_list(0, @shape.rows).sum(row => @crowds_in(row, @shape.columns, threshold))
+
   var candidates = Set<List<u8>>(), crowded_buckets = 0
   for row in 0..@shape.rows {
+    invariant every key: List<u8> {
+      candidates.has(key) == any r in 0..row { @is_read_in(r, key, threshold) }
+    }
+
+    invariant crowded_buckets
+      == range_list(0, row).sum(r => @crowds_in(r, @shape.columns, threshold))
+
+    spec earlier_keys = candidates
+    spec earlier_crowds = crowded_buckets
     for column in 0..@shape.columns {
+      invariant every key: List<u8> {
+        candidates.has(key)
+          == (earlier_keys.has(key)
+            or (@is_read_in(row, key, threshold) and home(@seed, @shape, key, row) < column))
+      }
+
+      invariant crowded_buckets == earlier_crowds + @crowds_in(row, column, threshold)
+
       bucket = @rows[row][column]
       if bucket.is_quiet(threshold) { continue }
       key = @decoded_key(row, column)
@@ -184,6 +212,10 @@ pub fn Sketch.report(self, threshold: Positive) -> Report {
 // seldom does.
 fn Sketch.decoded_key(self, row: Size, column: Size) -> List<u8>? {
   require row < @shape.rows, column < @shape.columns
+  claim if result is some(key) { @decodes_to(row, column, key) }
+  claim every key: List<u8> {
+    if @decodes_to(row, column, key) { result == some(key) }
+  }
 
   key = try @rows[row][column].spelled_key()
   if column_of(hash_key(@seed, key), row, @shape.columns) == column { key } else { none }
@@ -191,8 +223,21 @@ fn Sketch.decoded_key(self, row: Size, column: Size) -> List<u8>? {
 
 // Lists the candidates for which most rows support the given change, with the largest first.
 fn Sketch.movers_among(self, candidates: Set<List<u8>>, change: Int) -> List<Mover> {
+  proved require every key in candidates { key.size == @shape.key_size }
+  claim every key: List<u8> {
+    lists(result, key) == (candidates.has(key) and @has_majority(key, change))
+  }
+
   var movers = List<Mover>()
   for key in candidates {
+    invariant every mover in movers {
+      candidates.has(mover.key) and @has_majority(mover.key, change)
+    }
+
+    invariant every k in candidates {
+      if not _rest.has(k) and @has_majority(k, change) { lists(movers, k) }
+    }
+
     if @is_supported(key, change) { movers.push(Mover { key, change: @median_total(key) }) }
   }
 
@@ -201,10 +246,13 @@ fn Sketch.movers_among(self, candidates: Set<List<u8>>, change: Int) -> List<Mov
 
 fn Sketch.is_supported(self, key: [u8], change: Int) -> Bool {
   require key.size == @shape.key_size
+  claim result == @has_majority(key, change)
 
   hash = hash_key(@seed, key)
   var supporters = 0
   for row, buckets in @rows {
+    invariant supporters == range_list(0, row).count(r => @is_backed_in(r, key, change))
+
     if buckets[column_of(hash, row, @shape.columns)].supports(key, change) { supporters += 1 }
   }
 
@@ -269,6 +317,49 @@ spec fn Sketch.can_combine(self, other: Sketch, sign: Sign) -> Bool {
       @rows[row][column].can_combine(other.rows[row][column], sign)
     }
   }
+}
+
+internal spec fn lists(movers: [Mover], key: [u8]) -> Bool {
+  any mover in movers { mover.key == key }
+}
+
+// Whether a bucket spells a key that hashes back to it.
+spec fn Sketch.decodes_to(self, row: Int, column: Int, key: [u8]) -> Bool {
+  0 <= row < @rows.size
+    and column == home(@seed, @shape, key, row)
+    and @rows[row][column].spells(key)
+}
+
+spec fn Sketch.is_read_in(self, row: Int, key: [u8], threshold: Int) -> Bool {
+  0 <= row < @rows.size
+    and @decodes_to(row, home(@seed, @shape, key, row), key)
+    and not @rows[row][home(@seed, @shape, key, row)].stays_under(threshold)
+}
+
+spec fn Sketch.is_read(self, key: [u8], threshold: Int) -> Bool {
+  any row in 0..@shape.rows { @is_read_in(row, key, threshold) }
+}
+
+spec fn Sketch.is_backed_in(self, row: Int, key: [u8], change: Int) -> Bool {
+  0 <= row < @rows.size and @rows[row][home(@seed, @shape, key, row)].backs(key, change)
+}
+
+spec fn Sketch.has_majority(self, key: [u8], change: Int) -> Bool {
+  2 * range_list(0, @shape.rows).count(row => @is_backed_in(row, key, change)) > @shape.rows
+}
+
+// Whether a bucket moved as far as the threshold, and no one key of its own accounts for that.
+spec fn Sketch.is_crowded(self, row: Int, column: Int, threshold: Int) -> Bool {
+  if not (0 <= row < @rows.size and 0 <= column < @shape.columns) { return false }
+  it = @rows[row][column]
+  not it.stays_under(threshold)
+    and (it.moves_on_both_sides(threshold)
+      or not any key: List<u8> { @decodes_to(row, column, key) })
+}
+
+// Counts the crowded buckets among the first columns of a row.
+spec fn Sketch.crowds_in(self, row: Int, columns: Int, threshold: Int) -> Int {
+  range_list(0, columns).count(column => @is_crowded(row, column, threshold))
 }
 
 // A sketch holds nothing but its seed, its shape and its counters.
