@@ -8,10 +8,11 @@ import ./hashing { column_of, hash_key }
 // No amount or counter can be further from zero than this, which is 2^62 - 1.
 pub const max_count = bucket.max_count
 
-pub type Positive = Int where it >= 1
+pub type Threshold = Int where it >= 1
+pub type Dimension = Size where it >= 1
 
 // Every key is `key_size` bytes long, and goes to one of the `columns` buckets in each row.
-pub data Shape { key_size: Positive, rows: Positive = 5, columns: Positive = 1024 }
+pub data Shape { key_size: Dimension, rows: Dimension = 5, columns: Dimension = 1024 }
 
 pub type Sketch { pub readonly seed: u64, pub readonly shape: Shape, rows: List<List<Bucket>> }
   claim @rows.size == @shape.rows
@@ -161,7 +162,7 @@ pub fn Sketch.estimate(self, key: [u8]) -> Int fails WrongKeySize {
 }
 
 // Finds the keys whose counts seem to have changed by at least the threshold.
-pub fn Sketch.report(self, threshold: Positive) -> Report {
+pub fn Sketch.report(self, threshold: Threshold) -> Report {
   claim every key: List<u8> {
     lists(result.risers, key) == (@is_read(key, threshold) and @has_majority(key, threshold))
   }
@@ -302,7 +303,7 @@ internal spec fn is_counted_in(seed: u64, shape: Shape, key: [u8], cell: Cell) -
 }
 
 // The column that a key hashes to.
-spec fn home(seed: u64, shape: Shape, key: [u8], row: Size) -> Int {
+internal spec fn home(seed: u64, shape: Shape, key: [u8], row: Size) -> Int {
   column_of(hash_key(seed, key), row, shape.columns)
 }
 
@@ -330,7 +331,7 @@ spec fn Sketch.decodes_to(self, row: Int, column: Int, key: [u8]) -> Bool {
     and @rows[row][column].spells(key)
 }
 
-spec fn Sketch.is_read_in(self, row: Int, key: [u8], threshold: Int) -> Bool {
+internal spec fn Sketch.is_read_in(self, row: Int, key: [u8], threshold: Int) -> Bool {
   0 <= row < @rows.size
     and @decodes_to(row, home(@seed, @shape, key, row), key)
     and not @rows[row][home(@seed, @shape, key, row)].stays_under(threshold)
@@ -340,11 +341,11 @@ spec fn Sketch.is_read(self, key: [u8], threshold: Int) -> Bool {
   any row in 0..@shape.rows { @is_read_in(row, key, threshold) }
 }
 
-spec fn Sketch.is_backed_in(self, row: Int, key: [u8], change: Int) -> Bool {
+internal spec fn Sketch.is_backed_in(self, row: Int, key: [u8], change: Int) -> Bool {
   0 <= row < @rows.size and @rows[row][home(@seed, @shape, key, row)].backs(key, change)
 }
 
-spec fn Sketch.has_majority(self, key: [u8], change: Int) -> Bool {
+internal spec fn Sketch.has_majority(self, key: [u8], change: Int) -> Bool {
   2 * range_list(0, @shape.rows).count(row => @is_backed_in(row, key, change)) > @shape.rows
 }
 
@@ -379,4 +380,36 @@ internal proof fn counters_decide(a: Sketch, b: Sketch) {
 
     bucket.counters_decide(a.rows[row][column], b.rows[row][column])
   }
+}
+
+internal spec fn Sketch.bucket_at(self, row: Int, column: Int) -> Bucket {
+  require 0 <= row < @shape.rows, 0 <= column < @shape.columns
+
+  @rows[row][column]
+}
+
+// Reading a sketch whose counters are all zero finds nothing.
+internal proof fn zeros_report_nothing(sketch: Sketch, threshold: Threshold) {
+  require every cell: Cell { sketch.counter(cell) == 0 }
+  claim sketch.report(threshold).risers.is_empty() and sketch.report(threshold).fallers.is_empty()
+  claim sketch.report(threshold).crowded_buckets == 0
+
+  prove every row in 0..sketch.shape.rows {
+    every column in 0..sketch.shape.columns { sketch.rows[row][column].stays_under(threshold) }
+  } by {
+    prove sketch.counter(Cell { row, column, part: :total }) == 0
+    prove every at in 0..sketch.shape.key_size {
+      every bit in 0..8 { sketch.rows[row][column].counter(:ones(at, bit)) == 0 }
+    } by {
+      prove sketch.counter(Cell { row, column, part: :ones(at, bit) }) == 0
+    }
+  }
+
+  prove every row in 0..sketch.shape.rows {
+    sketch.crowds_in(row, sketch.shape.columns, threshold) == 0
+  }
+
+  spec report = sketch.report(threshold)
+  prove every mover in report.risers { not lists(report.risers, mover.key) }
+  prove every mover in report.fallers { not lists(report.fallers, mover.key) }
 }

@@ -163,7 +163,7 @@ test "keys of any size are read back, even all zeros or all ones" {
   expect sketch.report(Int.max_value()) == empty_report
 }
 
-test "identical periods report nothing" (seed: u64, events: [Event], threshold: Positive) {
+test "identical periods report nothing" (seed: u64, events: [Event], threshold: Threshold) {
   changes = sketch_of(seed, events).minus(sketch_of(seed, events.reversed()))
   expect changes.report(threshold) == empty_report
 }
@@ -207,7 +207,7 @@ test "a key is reported only if more than half of the rows support it" {
 test "a change that clears the noise is reported once" (
   seed: u64,
   events: [Event],
-  threshold: Positive,
+  threshold: Threshold,
 ) {
   report = sketch_of(seed, events).report(threshold)
   for n in 0..12 {
@@ -220,7 +220,7 @@ test "a change that clears the noise is reported once" (
   }
 }
 
-test "a lower threshold never drops a mover" (seed: u64, events: [Event], threshold: Positive) {
+test "a lower threshold never drops a mover" (seed: u64, events: [Event], threshold: Threshold) {
   sketch = sketch_of(seed, events)
   (few, many) = (sketch.report(threshold), sketch.report(threshold.ceil_div(2)))
   expect few.risers.all(it => many.risers.has(it)) and few.fallers.all(it => many.fallers.has(it))

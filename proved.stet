@@ -1,5 +1,6 @@
 // Laws about whole periods. This file is only here for its proofs, and users can't import it.
-import ./movers { Cell, Shape, Sketch, is_counted_in }
+import ./movers { Cell, Threshold, Report, Shape, Sketch, home, is_counted_in, lists }
+import ./bucket { Bit, is_set }
 
 pub data Event { key: List<u8>, amount: Int }
 
@@ -54,6 +55,144 @@ pub fn difference_is_net(
 
   proof movers.counters_decide(difference, expected)
   difference == expected
+}
+
+// Two periods in which every key has the same count report nothing.
+pub fn compare_identical(
+  seed: u64,
+  shape: Shape,
+  later: [Event],
+  earlier: [Event],
+  threshold: Threshold,
+) -> Report {
+  proved require every key: List<u8> { count_of(key, later) == count_of(key, earlier) }
+  claim if succeeds {
+    result.risers.is_empty() and result.fallers.is_empty() and result.crowded_buckets == 0
+  }
+
+  difference = sketch_of(seed, shape, later).minus(sketch_of(seed, shape, earlier))
+  prove every cell: Cell { difference.counter(cell) == 0 } by {
+    totals_follow_counts(seed, shape, cell, later, earlier, [])
+  }
+
+  proof movers.zeros_report_nothing(difference, threshold)
+  difference.report(threshold)
+}
+
+// A change isn't missed if, in most rows, it beats all its neighbors together by the threshold.
+pub fn find_clear_change(
+  seed: u64,
+  shape: Shape,
+  net: [Event],
+  key: List<u8>,
+  threshold: Threshold,
+) -> Report {
+  proved require key.size == shape.key_size
+  proved require 2
+      * range_list(0, shape.rows).count(row => is_clear(seed, shape, net, key, row, threshold))
+    > shape.rows
+  claim if succeeds {
+    lists(if count_of(key, net) > 0 { result.risers } else { result.fallers }, key)
+  }
+
+  sketch = sketch_of(seed, shape, net)
+  spec change = if count_of(key, net) > 0 { Int(threshold) } else { -threshold }
+  prove every row in 0..shape.rows {
+    if is_clear(seed, shape, net, key, row, threshold) {
+      sketch.is_read_in(row, key, threshold) and sketch.is_backed_in(row, key, change)
+    }
+  } by {
+    clear_row_agrees(sketch, net, key, row, threshold)
+  }
+
+  prove sketch.has_majority(key, change)
+  sketch.report(threshold)
+}
+
+spec fn is_clear(
+  seed: u64,
+  shape: Shape,
+  net: [Event],
+  key: [u8],
+  row: Int,
+  threshold: Int,
+) -> Bool {
+  0 <= row < shape.rows
+    and count_of(key, net).abs() >= noise(seed, shape, net, key, row) + threshold
+}
+
+// How far the other keys in a key's bucket moved, in all.
+spec fn noise(seed: u64, shape: Shape, net: [Event], key: [u8], row: Size) -> Int {
+  net.sum(
+    event => if event.key != key
+        and home(seed, shape, event.key, row) == home(seed, shape, key, row) {
+      event.amount.abs()
+    } else {
+      0
+    }
+  )
+}
+
+proof fn clear_row_agrees(
+  sketch: Sketch,
+  net: [Event],
+  key: List<u8>,
+  row: Size,
+  threshold: Threshold,
+) {
+  require key.size == sketch.shape.key_size,
+    is_clear(sketch.seed, sketch.shape, net, key, row, threshold)
+  require every cell: Cell {
+    sketch.counter(cell) == total_in(sketch.seed, sketch.shape, cell, net)
+  }
+
+  claim sketch.is_read_in(row, key, threshold)
+  claim sketch.is_backed_in(
+    row,
+    key,
+    if count_of(key, net) > 0 { Int(threshold) } else { -threshold },
+  )
+
+  column = home(sketch.seed, sketch.shape, key, row)
+  it = sketch.bucket_at(row, column)
+  prove it.total == sketch.counter(Cell { row, column, part: :total })
+  noise_splits(sketch.seed, sketch.shape, net, key, row, 0, 0)
+  prove every at in 0..key.size {
+    every bit in 0..8 {
+      (it.total_where(at, bit, is_set(key[at], bit)) - count_of(key, net)).abs()
+          + it.total_where(at, bit, not is_set(key[at], bit)).abs()
+        <= noise(sketch.seed, sketch.shape, net, key, row)
+    }
+  } by {
+    prove it.counter(:ones(at, bit)) == sketch.counter(Cell { row, column, part: :ones(at, bit) })
+    noise_splits(sketch.seed, sketch.shape, net, key, row, at, bit)
+  }
+}
+
+// A key's own change lands on its side of a bit, and the noise is split between the two sides.
+proof fn noise_splits(
+  seed: u64,
+  shape: Shape,
+  net: [Event],
+  key: List<u8>,
+  row: Size,
+  at: Size,
+  bit: Bit,
+) {
+  require row < shape.rows, at < key.size
+
+  spec column = home(seed, shape, key, row)
+  spec ones = total_in(seed, shape, Cell { row, column, part: :ones(at, bit) }, net)
+  spec zeros = total_in(seed, shape, Cell { row, column, part: :total }, net) - ones
+  claim if is_set(key[at], bit) {
+    (ones - count_of(key, net)).abs() + zeros.abs() <= noise(seed, shape, net, key, row)
+  } else {
+    (zeros - count_of(key, net)).abs() + ones.abs() <= noise(seed, shape, net, key, row)
+  }
+
+  if net.size > 0 {
+    noise_splits(seed, shape, net[..net.size - 1], key, row, at, bit)
+  }
 }
 
 // A counter depends on each key's count, and not on how that was split up or ordered. The induction
