@@ -2,8 +2,12 @@
 
 pub module
 
-import ./bucket { Bucket, Count, Part, Sign, feeds, fits }
+must only panic explicitly
+
+import ./bucket { Bucket, Part, Sign, feeds, fits }
 import ./hashing { column_of, hash_key }
+
+pub type Count = bucket.Count
 
 // No amount or counter can be further from zero than this, which is 2^62 - 1.
 pub const max_count = bucket.max_count
@@ -22,7 +26,7 @@ pub type Sketch { pub readonly seed: u64, pub readonly shape: Shape, rows: List<
   }
 
 // The change is an estimate. It's positive for a riser, and negative for a faller.
-pub data Mover { key: List<u8>, change: Int }
+pub data Mover { key: List<u8>, change: Count }
 
 // Each list begins with its largest change. Crowded buckets, which are counted over all the rows,
 // may hide movers that aren't listed.
@@ -260,15 +264,13 @@ fn Sketch.is_supported(self, key: [u8], change: Int) -> Bool {
   supporters > @shape.rows / 2
 }
 
-fn Sketch.median_total(self, key: [u8]) -> Int {
+fn Sketch.median_total(self, key: [u8]) -> Count {
   hash = hash_key(@seed, key)
-  median(
-    List.filled_by(@shape.rows, row => Int(@rows[row][column_of(hash, row, @shape.columns)].total))
-  )
+  median(List.filled_by(@shape.rows, row => @rows[row][column_of(hash, row, @shape.columns)].total))
 }
 
 // With an even number of totals, this is the number nearest to zero between the middle two.
-fn median(totals: [Int]) -> Int {
+fn median(totals: [Count]) -> Count {
   require totals.size > 0
 
   sorted = totals.sorted()

@@ -225,3 +225,14 @@ test "a lower threshold never drops a mover" (seed: u64, events: [Event], thresh
   (few, many) = (sketch.report(threshold), sketch.report(threshold.ceil_div(2)))
   expect few.risers.all(it => many.risers.has(it)) and few.fallers.all(it => many.fallers.has(it))
 }
+
+test "each mover has its estimate, and the lists are in order" (seed: u64, events: [Event]) {
+  threshold = each(1, 100)
+  sketch = sketch_of(seed, events, Shape { ..small, rows: each(2, 3) })
+  report = sketch.report(threshold)
+  for it in report.risers + report.fallers { expect it.change == sketch.estimate(it.key) }
+  expect report.risers.all(it => it.change >= threshold)
+  expect report.fallers.all(it => it.change <= -threshold)
+  expect report.risers.map(it => -it.change).is_sorted()
+  expect report.fallers.map(it => it.change).is_sorted()
+}

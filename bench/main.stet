@@ -1,5 +1,5 @@
 // Times each call, and shows how many planted changes are found as the sketch gets wider.
-import movers { Shape, Sketch }
+import movers { Dimension, Shape, Sketch }
 import random
 
 const keys = 1_000_000
@@ -11,9 +11,9 @@ fn planted_change(n: Int) -> Int {
   if n >= planted { 0 } else if n % 2 == 0 { 1500 + 50 * n } else { -1500 - 50 * n }
 }
 
-fn key_of(n: Int) -> [u8; 8] { (u64(n) *% 0x9e37_79b9_7f4a_7c15).be_bytes() }
+fn key_of(n: Size) -> [u8; 8] { (u64(n) *% 0x9e37_79b9_7f4a_7c15).be_bytes() }
 
-fn measure(columns: Int) {
+fn measure(columns: Dimension) {
   var earlier = Sketch.new(1, Shape { key_size: 8, columns })
   var later = copy earlier, rng = random.new(1)
   start = Clock.monotonic()
