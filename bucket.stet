@@ -1,5 +1,7 @@
 // One bucket of a sketch: a total, and a counter for each bit of the key.
 
+import bytes { Bytes }
+
 // The sum or difference of any two counts fits in an Int, so it can be tested before it's stored.
 pub const max_count = (1 << 62) - 1
 
@@ -18,6 +20,8 @@ pub type Bucket { pub readonly total: Count, pub readonly ones: List<[Int; 8]> }
   claim every counters in @ones {
     every counter in counters { is_count(counter) }
   }
+
+pub Bucket is Bytes
 
 pub fn Bucket.new(key_size: Size) -> Bucket {
   claim result.ones.size == key_size

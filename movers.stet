@@ -4,6 +4,7 @@ pub module
 
 must only panic explicitly
 
+import bytes { Bytes }
 import ./bucket { Bucket, Part, Sign, feeds, fits }
 import ./hashing { column_of, hash_key }
 
@@ -24,6 +25,9 @@ pub type Sketch { pub readonly seed: u64, pub readonly shape: Shape, rows: List<
   claim every buckets in @rows {
     every it in buckets { it.ones.size == @shape.key_size }
   }
+
+// A period can outlast a process, or be counted on several machines. The bytes include the seed.
+pub Sketch is Bytes
 
 // The change is an estimate. It's positive for a riser, and negative for a faller.
 pub data Mover { key: List<u8>, change: Count }

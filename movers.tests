@@ -1,3 +1,5 @@
+import bytes
+
 const small = Shape { key_size: 2, rows: 3, columns: 4 }
 
 test "a key is counted in one bucket of each row" {
@@ -235,4 +237,29 @@ test "each mover has its estimate, and the lists are in order" (seed: u64, event
   expect report.fallers.all(it => it.change <= -threshold)
   expect report.risers.map(it => -it.change).is_sorted()
   expect report.fallers.map(it => it.change).is_sorted()
+}
+
+test "a saved sketch reads back the same" (seed: u64, events: [Event]) {
+  sketch = sketch_of(seed, events)
+  expect bytes.try_decode<Sketch>(bytes.encode(sketch)) == sketch
+}
+
+// These have the same bytes as a Sketch and its buckets, but none of their rules.
+data LooseSketch is Bytes { seed: u64, shape: Shape, rows: List<List<LooseBucket>> }
+data LooseBucket { total: Int, ones: List<[Int; 8]> }
+
+test "bytes that break a sketch's rules are refused" {
+  var loose =
+    bytes.try_decode<LooseSketch>(bytes.encode(Sketch.new(1, small))) else panic("same layout")
+  expect bytes.try_decode<Sketch>(bytes.encode(loose)) is not none
+  match each(0..6) {
+    0 => loose.rows.truncate(2)
+    1 => loose.rows[2].truncate(3)
+    2 => loose.rows[1][3].ones.truncate(1)
+    3 => loose.rows[1][3].ones[1][7] = max_count + 1
+    4 => loose.rows[0][0].total = -max_count - 1
+    else => loose.shape.columns = 1 << 40
+  }
+
+  expect bytes.try_decode<Sketch>(bytes.encode(loose)) is none
 }
