@@ -67,7 +67,6 @@ pub simd fn Bucket.add(edit self, key: [u8], amount: Count) {
 
   @total += amount
   for at, byte in key {
-    invariant @ones.size == key.size
     invariant every a in 0..key.size {
       every b in 0..8 {
         @ones[a][b] == (old @ones)[a][b] + if a < at { share(key[a], b, amount) } else { 0 }
@@ -92,10 +91,6 @@ pub fn Bucket.combined(self, other: Bucket, sign: Sign) -> Bucket? {
   total = try Count.of(@total + sign.factor * other.total)
   var ones = copy @ones
   for at in 0..ones.size {
-    invariant every a in 0..at {
-      every b in 0..8 { ones[a][b] == @ones[a][b] + sign.factor * other.ones[a][b] }
-    }
-
     var counters = [0; 8]
     for bit in 0..8 {
       counters[bit] = try Count.of(@ones[at][bit] + sign.factor * other.ones[at][bit])

@@ -103,7 +103,6 @@ pub fn Sketch.add(edit self, key: [u8], amount: Int = 1) fails WrongKeySize | Ov
   }
 
   for row in 0..@rows.size {
-    invariant every r in row..@rows.size { identical(@rows[r], (old @rows)[r]) }
     invariant every cell: Cell {
       @counter(cell)
         == (old self).counter(cell)

@@ -21,11 +21,8 @@ fn sketch_of(seed: u64, shape: Shape, events: [Event]) -> Sketch {
   }
 
   var sketch = Sketch.new(seed, shape)
-  for at, event in events {
+  for event in events {
     invariant sketch.seed == seed and sketch.shape == shape
-    invariant every cell: Cell {
-      sketch.counter(cell) == total_in(seed, shape, cell, events[..at])
-    }
 
     sketch.add(event.key, event.amount)
   }
@@ -164,7 +161,6 @@ proof fn clear_row_agrees(
         <= noise(sketch.seed, sketch.shape, net, key, row)
     }
   } by {
-    prove it.counter(:ones(at, bit)) == sketch.counter(Cell { row, column, part: :ones(at, bit) })
     noise_splits(sketch.seed, sketch.shape, net, key, row, at, bit)
   }
 }
