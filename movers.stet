@@ -116,6 +116,7 @@ pub fn Sketch.add(edit self, key: [u8], amount: Int = 1) fails WrongKeySize | Ov
 // Returns the sketch of each key's net change since an earlier period.
 pub fn Sketch.minus(self, earlier: Sketch) -> Sketch fails Mismatch | Overflow {
   claim (fails Mismatch) == (@seed != earlier.seed or @shape != earlier.shape)
+  claim succeeds == (@seed == earlier.seed and @can_combine(earlier, :minus))
   claim if succeeds { result.seed == @seed and result.shape == @shape }
   claim if succeeds {
     every cell: Cell {
@@ -129,6 +130,7 @@ pub fn Sketch.minus(self, earlier: Sketch) -> Sketch fails Mismatch | Overflow {
 // Returns the sketch of both streams together, such as two servers' shares of one period.
 pub fn Sketch.plus(self, other: Sketch) -> Sketch fails Mismatch | Overflow {
   claim (fails Mismatch) == (@seed != other.seed or @shape != other.shape)
+  claim succeeds == (@seed == other.seed and @can_combine(other, :plus))
   claim if succeeds { result.seed == @seed and result.shape == @shape }
   claim if succeeds {
     every cell: Cell { result.counter(cell) == @counter(cell) + other.counter(cell) }
