@@ -8,8 +8,7 @@
   and hides a second that reaches the threshold, the first is read, and the bucket counts as crowded.
 
 ## Rules that must always hold
-1. Subtracting one period from another gives exactly the sketch of the net changes, however large
-   the steady traffic is.
+1. Subtracting one period from another gives exactly the sketch of the net changes.
 2. Two periods with the same counts report nothing, whatever order their traffic came in.
 3. I'm only told about a key if it was read from a bucket that it hashes to, and most rows support
    its change.
@@ -17,3 +16,11 @@
    the right side. A bucket that's too crowded to read is counted, and not passed over as quiet.
 5. Sketches with different seeds or shapes are never combined.
 6. No count silently overflows, and a call that's refused changes nothing.
+
+## Other rules
+- Movers with equal changes are listed in the order of their keys' bytes.
+- With an even number of rows, exactly half isn't a majority, and an estimate is the number nearest
+  to zero between the middle two totals.
+- If both the seeds and the shapes differ, the failure names the seeds. It never prints them.
+- A key's buckets depend only on the seed and the shape, on every machine. Saved sketches rely on
+  that, so the hash can't change.
