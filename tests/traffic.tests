@@ -1,5 +1,5 @@
 // Uses the package as a caller would, on thousands of keys.
-import movers { Shape, Sketch }
+import movers { Mover, Shape, Sketch }
 import random
 
 const shape = Shape { key_size: 4, columns: 256 }
@@ -34,4 +34,13 @@ test "a sketch with far too many movers says that it's crowded" {
   planted = Map.of_pairs(List.filled_by(5000, n => (n, if n % 2 == 0 { 1000 } else { -1000 })))
   report = changes_with(1, planted).report(500)
   expect report.crowded_buckets == shape.rows * shape.columns
+}
+
+test "the IPv6 addresses of one network are told apart" {
+  network: List<u8> = [0x20, 0x01, 0x0d, 0xb8, 0, 0, 0, 1]
+  risers =
+    List.filled_by(20, n => Mover { key: concat([network, u64(n).be_bytes()]), change: 900 - n })
+  var sketch = Sketch.new(1, Shape { ..shape, key_size: 16 })
+  for mover in risers { sketch.add(mover.key, mover.change) }
+  expect sketch.report(500).risers == risers
 }
