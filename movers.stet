@@ -115,7 +115,8 @@ pub fn Sketch.add(edit self, key: [u8], amount: Int = 1) fails WrongKeySize | Ov
 
 // Returns the sketch of each key's net change since an earlier period.
 pub fn Sketch.minus(self, earlier: Sketch) -> Sketch fails Mismatch | Overflow {
-  claim (fails Mismatch) == (@seed != earlier.seed or @shape != earlier.shape)
+  claim (fails Mismatch.different_seeds) == (@seed != earlier.seed)
+  claim (fails Mismatch.different_shapes) == (@seed == earlier.seed and @shape != earlier.shape)
   claim succeeds == (@seed == earlier.seed and @can_combine(earlier, :minus))
   claim if succeeds { result.seed == @seed and result.shape == @shape }
   claim if succeeds {
@@ -129,7 +130,8 @@ pub fn Sketch.minus(self, earlier: Sketch) -> Sketch fails Mismatch | Overflow {
 
 // Returns the sketch of both streams together, such as two servers' shares of one period.
 pub fn Sketch.plus(self, other: Sketch) -> Sketch fails Mismatch | Overflow {
-  claim (fails Mismatch) == (@seed != other.seed or @shape != other.shape)
+  claim (fails Mismatch.different_seeds) == (@seed != other.seed)
+  claim (fails Mismatch.different_shapes) == (@seed == other.seed and @shape != other.shape)
   claim succeeds == (@seed == other.seed and @can_combine(other, :plus))
   claim if succeeds { result.seed == @seed and result.shape == @shape }
   claim if succeeds {
@@ -140,8 +142,10 @@ pub fn Sketch.plus(self, other: Sketch) -> Sketch fails Mismatch | Overflow {
 }
 
 fn Sketch.combined(self, other: Sketch, sign: Sign) -> Sketch fails Mismatch | Overflow {
-  claim if @seed != other.seed or @shape != other.shape {
-    fails Mismatch
+  claim if @seed != other.seed {
+    fails Mismatch.different_seeds
+  } else if @shape != other.shape {
+    fails Mismatch.different_shapes
   } else if @can_combine(other, sign) {
     succeeds
   } else {

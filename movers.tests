@@ -86,6 +86,20 @@ test "sketches with different shapes can't be combined" {
   expect Sketch.new(1, shape).plus(Sketch.new(1, small)) fails Mismatch.different_shapes
 }
 
+test "if the seeds and the shapes both differ, the failure names the seeds" {
+  other = Sketch.new(2, Shape { ..small, columns: 5 })
+  expect Sketch.new(1, small).minus(other) fails Mismatch.different_seeds
+  expect Sketch.new(1, small).plus(other) fails Mismatch.different_seeds
+}
+
+test "a failure says what's wrong, and never prints a seed" {
+  expect "{Mismatch.different_seeds}" == "sketches with different seeds can't be combined"
+  expect "{Mismatch.different_shapes}" == "sketches with different shapes can't be combined"
+  expect "{Overflow {}}" == "a count would be further from zero than 4611686018427387903"
+  expect "{WrongKeySize { expected: 4, found: 16 }}"
+    == "the key has 16 bytes, but this sketch's keys have 4"
+}
+
 test "combining refuses to overflow" {
   var high = Sketch.new(1, small), low = Sketch.new(1, small)
   high.add("ab", max_count)
