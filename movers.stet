@@ -5,7 +5,7 @@ pub module
 must only panic explicitly
 
 import bytes { Bytes }
-import ./bucket { Bucket, Part, Sign, feeds, fits }
+import ./bucket { Bucket, Part, Sign, feeds, fits, goes_as_far }
 import ./hashing { column_of, hash_key }
 
 pub type Count = bucket.Count
@@ -170,6 +170,9 @@ fn Sketch.combined(self, other: Sketch, sign: Sign) -> Sketch fails Mismatch | O
 
 // Estimates any key's change, whether or not it would be reported. Its neighbors' changes blur it.
 pub fn Sketch.estimate(self, key: [u8]) -> Int fails WrongKeySize {
+  claim fails == (key.size != @shape.key_size)
+  claim if succeeds { @is_estimate(key, result) }
+
   check_size(key, @shape)
   @median_total(key)
 }
@@ -274,6 +277,8 @@ fn Sketch.is_supported(self, key: [u8], change: Int) -> Bool {
 }
 
 fn Sketch.median_total(self, key: [u8]) -> Count {
+  claim @is_estimate(key, result)
+
   hash = hash_key(@seed, key)
   median(List.filled_by(@shape.rows, row => @rows[row][column_of(hash, row, @shape.columns)].total))
 }
@@ -281,9 +286,27 @@ fn Sketch.median_total(self, key: [u8]) -> Count {
 // With an even number of totals, this is the number nearest to zero between the middle two.
 fn median(totals: [Count]) -> Count {
   require totals.size > 0
+  claim every change: Int {
+    if change != 0 {
+      goes_as_far(result, change)
+        == (2 * totals.count(total => goes_as_far(total, change)) > totals.size)
+    }
+  }
 
   sorted = totals.sorted()
   (low, high) = (sorted[(totals.size - 1) / 2], sorted[totals.size / 2])
+  prove every change: Int {
+    if change != 0 {
+      goes_as_far(if change > 0 { low } else { high }, change)
+        == (2 * totals.count(total => goes_as_far(total, change)) > totals.size)
+    }
+  } by {
+    prove totals.count(total => goes_as_far(total, change))
+      == sorted.count(total => goes_as_far(total, change))
+    rank_bounds_count(sorted, (totals.size - 1) / 2, change)
+    rank_bounds_count(sorted, totals.size / 2, change)
+  }
+
   if low > 0 { low } else if high < 0 { high } else { 0 }
 }
 
@@ -360,6 +383,26 @@ internal spec fn Sketch.has_majority(self, key: [u8], change: Int) -> Bool {
   2 * range_list(0, @shape.rows).count(row => @is_backed_in(row, key, change)) > @shape.rows
 }
 
+// The total of a key's bucket in one row.
+internal spec fn Sketch.total_for(self, key: [u8], row: Int) -> Int {
+  if 0 <= row < @rows.size { @rows[row][home(@seed, @shape, key, row)].total } else { 0 }
+}
+
+internal spec fn Sketch.most_totals_reach(self, key: [u8], change: Int) -> Bool {
+  2 * range_list(0, @shape.rows).count(row => goes_as_far(@total_for(key, row), change))
+    > @shape.rows
+}
+
+// An estimate goes exactly as far from zero as more than half of the key's totals do. That's their
+// median, or for an even number of rows, the number nearest to zero between the middle two.
+internal spec fn Sketch.is_estimate(self, key: [u8], estimate: Int) -> Bool {
+  every change: Int {
+    if change != 0 {
+      goes_as_far(estimate, change) == @most_totals_reach(key, change)
+    }
+  }
+}
+
 // Whether a bucket moved as far as the threshold, and no one key of its own accounts for that.
 spec fn Sketch.is_crowded(self, row: Int, column: Int, threshold: Int) -> Bool {
   if not (0 <= row < @rows.size and 0 <= column < @shape.columns) { return false }
@@ -423,4 +466,16 @@ internal proof fn zeros_report_nothing(sketch: Sketch, threshold: Threshold) {
   spec report = sketch.report(threshold)
   prove every mover in report.risers { not lists(report.risers, mover.key) }
   prove every mover in report.fallers { not lists(report.fallers, mover.key) }
+}
+
+// In a sorted list, the totals that reach a change are all at one end.
+proof fn rank_bounds_count(sorted: [Count], rank: Int, change: Int) {
+  require 0 <= rank < sorted.size, sorted.sorted((a, b) => a < b)
+
+  spec reached = sorted.count(total => goes_as_far(total, change))
+  claim if change > 0 { (sorted[rank] >= change) == (reached >= sorted.size - rank) }
+  claim if change < 0 { (sorted[rank] <= change) == (reached > rank) }
+
+  count_join(sorted[..rank], sorted[rank..], total => goes_as_far(total, change))
+  count_join(sorted[..rank + 1], sorted[rank + 1..], total => goes_as_far(total, change))
 }
