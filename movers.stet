@@ -187,6 +187,16 @@ pub fn Sketch.report(self, threshold: Threshold) -> Report {
     lists(result.fallers, key) == (@is_read(key, threshold) and @has_majority(key, -threshold))
   }
 
+  claim every mover in result.risers {
+    @is_estimate(mover.key, mover.change) and mover.change >= threshold
+  }
+
+  claim every mover in result.fallers {
+    @is_estimate(mover.key, mover.change) and mover.change <= -threshold
+  }
+
+  claim is_in_order(result.risers) and is_in_order(result.fallers)
+  claim (result.risers + result.fallers).all_distinct(mover => mover.key)
   claim result.crowded_buckets
     == range_list(0, @shape.rows).sum(row => @crowds_in(row, @shape.columns, threshold))
 
@@ -240,10 +250,15 @@ fn Sketch.decoded_key(self, row: Size, column: Size) -> List<u8>? {
 
 // Lists the candidates for which most rows support the given change, with the largest first.
 fn Sketch.movers_among(self, candidates: Set<List<u8>>, change: Int) -> List<Mover> {
+  proved require change != 0
   proved require every key in candidates { key.size == @shape.key_size }
   claim every key: List<u8> {
     lists(result, key) == (candidates.has(key) and @has_majority(key, change))
   }
+
+  claim every mover in result { @is_estimate(mover.key, mover.change) }
+  claim every mover in result { goes_as_far(mover.change, change) }
+  claim is_in_order(result) and result.all_distinct(mover => mover.key)
 
   var movers = List<Mover>()
   for key in candidates {
@@ -251,8 +266,18 @@ fn Sketch.movers_among(self, candidates: Set<List<u8>>, change: Int) -> List<Mov
       candidates.has(mover.key) and @has_majority(mover.key, change)
     }
 
+    invariant every mover in movers {
+      not _rest.has(mover.key) and @is_estimate(mover.key, mover.change)
+    }
+
+    invariant every mover in movers { goes_as_far(mover.change, change) }
+    invariant movers.all_distinct(mover => mover.key)
     invariant every k in candidates {
       if not _rest.has(k) and @has_majority(k, change) { lists(movers, k) }
+    }
+
+    prove if @has_majority(key, change) { @most_totals_reach(key, change) } by {
+      support_moves_totals(self, key, change)
     }
 
     if @is_supported(key, change) { movers.push(Mover { key, change: @median_total(key) }) }
@@ -356,6 +381,17 @@ spec fn Sketch.can_combine(self, other: Sketch, sign: Sign) -> Bool {
 
 internal spec fn lists(movers: [Mover], key: [u8]) -> Bool {
   any mover in movers { mover.key == key }
+}
+
+// Larger changes come first, and equal ones are in the order of their keys' bytes.
+spec fn is_in_order(movers: [Mover]) -> Bool {
+  every later in 0..movers.size {
+    every earlier in 0..later {
+      movers[earlier].change.abs() > movers[later].change.abs()
+        or (movers[earlier].change == movers[later].change
+          and movers[earlier].key < movers[later].key)
+    }
+  }
 }
 
 // Whether a bucket spells a key that hashes back to it.
@@ -478,4 +514,9 @@ proof fn rank_bounds_count(sorted: [Count], rank: Int, change: Int) {
 
   count_join(sorted[..rank], sorted[rank..], total => goes_as_far(total, change))
   count_join(sorted[..rank + 1], sorted[rank + 1..], total => goes_as_far(total, change))
+}
+
+// A row that supports a change has a total that reaches it.
+proof fn support_moves_totals(sketch: Sketch, key: [u8], change: Int) {
+  claim if sketch.has_majority(key, change) { sketch.most_totals_reach(key, change) }
 }

@@ -176,6 +176,14 @@ test "movers that reach the threshold are listed by size, and then by key" {
   expect sketch.report(100) == Report { risers, fallers, crowded_buckets: 0 }
 }
 
+// The buckets give up these keys in a different order.
+test "equal changes are listed in the order of their keys' bytes" {
+  change = each(100, -100)
+  movers = List.filled_by(12, n => Mover { key: copy key_of(KeyNumber(n))[..], change })
+  report = sketch_with(Shape { key_size: 2 }, movers.reversed()).report(100)
+  expect report.risers + report.fallers == movers
+}
+
 test "keys of any size are read back, even all zeros or all ones" {
   key = List.filled(each(1, 4, 13, 37), u8(each(0, 0x5c, 0xff)))
   riser = Mover { key, change: max_count }
