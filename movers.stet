@@ -478,11 +478,13 @@ internal spec fn Sketch.bucket_at(self, row: Int, column: Int) -> Bucket {
   @rows[row][column]
 }
 
-// Reading a sketch whose counters are all zero finds nothing.
-internal proof fn zeros_report_nothing(sketch: Sketch, threshold: Threshold) {
+// A sketch whose counters are all zero has no key to read, and no crowded bucket.
+internal proof fn zeros_are_quiet(sketch: Sketch, threshold: Threshold) {
   require every cell: Cell { sketch.counter(cell) == 0 }
-  claim sketch.report(threshold).risers.is_empty() and sketch.report(threshold).fallers.is_empty()
-  claim sketch.report(threshold).crowded_buckets == 0
+  claim every key: List<u8> { not sketch.is_read(key, threshold) }
+  claim range_list(0, sketch.shape.rows)
+      .sum(row => sketch.crowds_in(row, sketch.shape.columns, threshold))
+    == 0
 
   prove every row in 0..sketch.shape.rows {
     every column in 0..sketch.shape.columns { sketch.rows[row][column].stays_under(threshold) }
@@ -498,10 +500,6 @@ internal proof fn zeros_report_nothing(sketch: Sketch, threshold: Threshold) {
   prove every row in 0..sketch.shape.rows {
     sketch.crowds_in(row, sketch.shape.columns, threshold) == 0
   }
-
-  spec report = sketch.report(threshold)
-  prove every mover in report.risers { not lists(report.risers, mover.key) }
-  prove every mover in report.fallers { not lists(report.fallers, mover.key) }
 }
 
 // In a sorted list, the totals that reach a change are all at one end.

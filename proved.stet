@@ -72,8 +72,11 @@ pub fn compare_identical(
     totals_follow_counts(seed, shape, cell, later, earlier, [])
   }
 
-  proof movers.zeros_report_nothing(difference, threshold)
-  difference.report(threshold)
+  proof movers.zeros_are_quiet(difference, threshold)
+  report = difference.report(threshold)
+  prove every mover in report.risers { not lists(report.risers, mover.key) }
+  prove every mover in report.fallers { not lists(report.fallers, mover.key) }
+  report
 }
 
 // A change isn't missed if, in most rows, it beats all its neighbors together by the threshold.
