@@ -1,6 +1,6 @@
 // Laws about whole periods. This file is only here for its proofs, and users can't import it.
-import ./movers { Cell, Threshold, Report, Shape, Sketch, home, is_counted_in, lists }
-import ./bucket { Bit, is_set }
+import ./movers { Cell, Count, Threshold, Report, Shape, Sketch, home, is_counted_in, lists }
+import ./bucket { Bit, goes_as_far, is_set }
 
 pub data Event { key: List<u8>, amount: Int }
 
@@ -109,6 +109,38 @@ pub fn find_clear_change(
   sketch.report(threshold)
 }
 
+// If in most rows a key's neighbors move by no more than `error`, nor is its estimate off by more.
+pub fn estimate_change(seed: u64, shape: Shape, net: [Event], key: List<u8>) -> Int {
+  claim if succeeds {
+    every error: Int {
+      if is_mostly_within(seed, shape, net, key, error) {
+        (result - count_of(key, net)).abs() <= error
+      }
+    }
+  }
+
+  sketch = sketch_of(seed, shape, net)
+  estimate = sketch.estimate(key)
+  prove every error: Int {
+    if is_mostly_within(seed, shape, net, key, error) {
+      (estimate - count_of(key, net)).abs() <= error
+    }
+  } by {
+    estimate_is_close(sketch, net, key, estimate, error)
+  }
+
+  estimate
+}
+
+spec fn is_mostly_within(seed: u64, shape: Shape, net: [Event], key: [u8], error: Int) -> Bool {
+  2 * range_list(0, shape.rows).count(row => is_within(seed, shape, net, key, row, error))
+    > shape.rows
+}
+
+spec fn is_within(seed: u64, shape: Shape, net: [Event], key: [u8], row: Int, error: Int) -> Bool {
+  0 <= row < shape.rows and noise(seed, shape, net, key, row) <= error
+}
+
 spec fn is_clear(
   seed: u64,
   shape: Shape,
@@ -165,6 +197,51 @@ proof fn clear_row_agrees(
     }
   } by {
     noise_splits(sketch.seed, sketch.shape, net, key, row, at, bit)
+  }
+}
+
+// Most totals are close to the true change, and most reach the estimate, so some row does both.
+proof fn estimate_is_close(
+  sketch: Sketch,
+  net: [Event],
+  key: List<u8>,
+  estimate: Count,
+  error: Int,
+) {
+  require key.size == sketch.shape.key_size, sketch.is_estimate(key, estimate)
+  require is_mostly_within(sketch.seed, sketch.shape, net, key, error)
+  require every cell: Cell {
+    sketch.counter(cell) == total_in(sketch.seed, sketch.shape, cell, net)
+  }
+
+  claim (estimate - count_of(key, net)).abs() <= error
+
+  prove every row in 0..sketch.shape.rows {
+    (sketch.total_for(key, row) - count_of(key, net)).abs()
+      <= noise(sketch.seed, sketch.shape, net, key, row)
+  } by {
+    column = home(sketch.seed, sketch.shape, key, row)
+    prove sketch.total_for(key, row) == sketch.counter(Cell { row, column, part: :total })
+    noise_splits(sketch.seed, sketch.shape, net, key, row, 0, 0)
+  }
+
+  // The estimate goes at least as far from zero as the true change less the error.
+  further = if count_of(key, net) > 0 { max(estimate, 0) + 1 } else { min(estimate, 0) - 1 }
+  prove not sketch.most_totals_reach(key, further)
+  counts_overlap(
+    range_list(0, sketch.shape.rows),
+    row => is_within(sketch.seed, sketch.shape, net, key, row, error),
+    row => not goes_as_far(sketch.total_for(key, row), further),
+  )
+
+  // It goes no further than the true change plus the error.
+  if estimate != 0 {
+    prove sketch.most_totals_reach(key, estimate)
+    counts_overlap(
+      range_list(0, sketch.shape.rows),
+      row => is_within(sketch.seed, sketch.shape, net, key, row, error),
+      row => goes_as_far(sketch.total_for(key, row), estimate),
+    )
   }
 }
 
