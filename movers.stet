@@ -502,6 +502,49 @@ internal proof fn zeros_are_quiet(sketch: Sketch, threshold: Threshold) {
   }
 }
 
+// There's room for an amount if there would be in the fullest counter.
+internal proof fn small_counters_hold(sketch: Sketch, limit: Int, key: [u8], amount: Int) {
+  require every cell: Cell { sketch.counter(cell).abs() <= limit }
+  claim if key.size == sketch.shape.key_size and fits(limit + amount.abs()) {
+    sketch.can_hold(key, amount)
+  }
+
+  limit_covers_buckets(sketch, limit)
+}
+
+// Two sketches can be subtracted if their fullest counters could be added.
+internal proof fn small_counters_combine(a: Sketch, a_limit: Int, b: Sketch, b_limit: Int) {
+  require every cell: Cell { a.counter(cell).abs() <= a_limit }
+  require every cell: Cell { b.counter(cell).abs() <= b_limit }
+  claim if a.shape == b.shape and fits(a_limit + b_limit) { a.can_combine(b, :minus) }
+
+  limit_covers_buckets(a, a_limit)
+  limit_covers_buckets(b, b_limit)
+}
+
+proof fn limit_covers_buckets(sketch: Sketch, limit: Int) {
+  require every cell: Cell { sketch.counter(cell).abs() <= limit }
+  claim limit >= 0 by {
+    prove sketch.counter(Cell { row: 0, column: 0, part: :total }).abs() <= limit
+  }
+
+  claim every row in 0..sketch.shape.rows {
+    every column in 0..sketch.shape.columns { sketch.rows[row][column].total.abs() <= limit }
+  } by {
+    prove sketch.counter(Cell { row, column, part: :total }).abs() <= limit
+  }
+
+  claim every row in 0..sketch.shape.rows {
+    every column in 0..sketch.shape.columns {
+      every at in 0..sketch.shape.key_size {
+        every bit in 0..8 { sketch.rows[row][column].ones[at][bit].abs() <= limit }
+      }
+    }
+  } by {
+    prove sketch.counter(Cell { row, column, part: :ones(at, bit) }).abs() <= limit
+  }
+}
+
 // In a sorted list, the totals that reach a change are all at one end.
 proof fn rank_bounds_count(sorted: [Count], rank: Int, change: Int) {
   require 0 <= rank < sorted.size, sorted.sorted((a, b) => a < b)

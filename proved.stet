@@ -1,6 +1,6 @@
 // Laws about whole periods. This file is only here for its proofs, and users can't import it.
 import ./movers { Cell, Count, Threshold, Report, Shape, Sketch, home, is_counted_in, lists }
-import ./bucket { Bit, goes_as_far, is_set }
+import ./bucket { Bit, fits, goes_as_far, is_set }
 
 pub data Event { key: List<u8>, amount: Int }
 
@@ -14,20 +14,57 @@ spec fn total_in(seed: u64, shape: Shape, cell: Cell, events: [Event]) -> Int {
   events.sum(event => if is_counted_in(seed, shape, event.key, cell) { event.amount } else { 0 })
 }
 
+// Adds up all the amounts, ignoring their signs.
+spec fn volume(events: [Event]) -> Int { events.sum(event => event.amount.abs()) }
+
+// Traffic that must never be refused, whatever the seed and the shape.
+spec fn is_ordinary(shape: Shape, events: [Event]) -> Bool {
+  fits(volume(events)) and every event in events { event.key.size == shape.key_size }
+}
+
 fn sketch_of(seed: u64, shape: Shape, events: [Event]) -> Sketch {
+  claim if is_ordinary(shape, events) { succeeds }
   claim if succeeds { result.seed == seed and result.shape == shape }
   claim if succeeds {
     every cell: Cell { result.counter(cell) == total_in(seed, shape, cell, events) }
   }
 
-  var sketch = Sketch.new(seed, shape)
-  for event in events {
-    invariant sketch.seed == seed and sketch.shape == shape
+  claim if succeeds {
+    every cell: Cell { result.counter(cell).abs() <= volume(events) }
+  }
 
+  var sketch = Sketch.new(seed, shape)
+  for at, event in events {
+    invariant sketch.seed == seed and sketch.shape == shape
+    invariant every cell: Cell {
+      sketch.counter(cell) == total_in(seed, shape, cell, events[..at])
+    }
+
+    invariant every cell: Cell { sketch.counter(cell).abs() <= volume(events[..at]) }
+
+    prove volume(events[..at]) + event.amount.abs() <= volume(events)
+    proof movers.small_counters_hold(sketch, volume(events[..at]), event.key, event.amount)
     sketch.add(event.key, event.amount)
   }
 
   sketch
+}
+
+fn difference_of(seed: u64, shape: Shape, later: [Event], earlier: [Event]) -> Sketch {
+  claim if is_ordinary(shape, later + earlier) { succeeds }
+  claim if succeeds { result.seed == seed and result.shape == shape }
+  claim if succeeds {
+    every cell: Cell {
+      result.counter(cell)
+        == total_in(seed, shape, cell, later) - total_in(seed, shape, cell, earlier)
+    }
+  }
+
+  prove volume(later + earlier) == volume(later) + volume(earlier)
+  prove volume(later) >= 0 and volume(earlier) >= 0
+  (now, then) = (sketch_of(seed, shape, later), sketch_of(seed, shape, earlier))
+  proof movers.small_counters_combine(now, volume(later), then, volume(earlier))
+  now.minus(then)
 }
 
 // Subtracting two periods gives the sketch of any list of their net changes.
@@ -42,9 +79,10 @@ pub fn difference_is_net(
     count_of(key, net) == count_of(key, later) - count_of(key, earlier)
   }
 
+  claim if is_ordinary(shape, later + earlier) and is_ordinary(shape, net) { succeeds }
   claim if succeeds { result }
 
-  difference = sketch_of(seed, shape, later).minus(sketch_of(seed, shape, earlier))
+  difference = difference_of(seed, shape, later, earlier)
   expected = sketch_of(seed, shape, net)
   prove every cell: Cell { difference.counter(cell) == expected.counter(cell) } by {
     totals_follow_counts(seed, shape, cell, later, earlier, net)
@@ -63,11 +101,12 @@ pub fn compare_identical(
   threshold: Threshold,
 ) -> Report {
   proved require every key: List<u8> { count_of(key, later) == count_of(key, earlier) }
+  claim if is_ordinary(shape, later + earlier) { succeeds }
   claim if succeeds {
     result.risers.is_empty() and result.fallers.is_empty() and result.crowded_buckets == 0
   }
 
-  difference = sketch_of(seed, shape, later).minus(sketch_of(seed, shape, earlier))
+  difference = difference_of(seed, shape, later, earlier)
   prove every cell: Cell { difference.counter(cell) == 0 } by {
     totals_follow_counts(seed, shape, cell, later, earlier, [])
   }
@@ -91,6 +130,7 @@ pub fn find_clear_change(
   proved require 2
       * range_list(0, shape.rows).count(row => is_clear(seed, shape, net, key, row, threshold))
     > shape.rows
+  claim if is_ordinary(shape, net) { succeeds }
   claim if succeeds {
     lists(if count_of(key, net) > 0 { result.risers } else { result.fallers }, key)
   }
@@ -105,12 +145,21 @@ pub fn find_clear_change(
     clear_row_agrees(sketch, net, key, row, threshold)
   }
 
-  prove sketch.has_majority(key, change)
+  // Without this step, the search takes most of a minute.
+  prove sketch.has_majority(key, change) by {
+    count_grows(
+      range_list(0, shape.rows),
+      row => is_clear(seed, shape, net, key, row, threshold),
+      row => sketch.is_backed_in(row, key, change),
+    )
+  }
+
   sketch.report(threshold)
 }
 
 // If in most rows a key's neighbors move by no more than `error`, nor is its estimate off by more.
 pub fn estimate_change(seed: u64, shape: Shape, net: [Event], key: List<u8>) -> Int {
+  claim if is_ordinary(shape, net) and key.size == shape.key_size { succeeds }
   claim if succeeds {
     every error: Int {
       if is_mostly_within(seed, shape, net, key, error) {
@@ -163,6 +212,14 @@ spec fn noise(seed: u64, shape: Shape, net: [Event], key: [u8], row: Size) -> In
       0
     }
   )
+}
+
+proof fn count_grows(rows: [Int], narrow: fn(Int) -> Bool, wide: fn(Int) -> Bool) {
+  require every row in rows {
+    if narrow(row) { wide(row) }
+  }
+
+  claim rows.count(narrow) <= rows.count(wide)
 }
 
 proof fn clear_row_agrees(
