@@ -212,7 +212,11 @@ fn has_bit(byte: u8, bit: Bit) -> Bool {
   (Int(byte) & (1 << bit)) != 0
 }
 
-fn is_count(n: Int) -> Bool { -max_count <= n <= max_count }
+fn is_count(n: Int) -> Bool {
+  claim result == fits(n)
+
+  -max_count <= n <= max_count
+}
 
 // The claims are written in terms of these definitions.
 

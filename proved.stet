@@ -1,4 +1,5 @@
 // Laws about whole periods. This file is only here for its proofs, and users can't import it.
+import bytes
 import ./movers { Cell, Count, Threshold, Report, Shape, Sketch, home, is_counted_in, lists }
 import ./bucket { Bit, fits, goes_as_far, is_set }
 
@@ -179,6 +180,11 @@ pub fn estimate_change(seed: u64, shape: Shape, net: [Event], key: List<u8>) -> 
   }
 
   estimate
+}
+
+// Saving a sketch loses nothing.
+pub proof fn saved_sketch_reads_back(sketch: Sketch) {
+  claim bytes.try_decode<Sketch>(bytes.encode(sketch)) == sketch
 }
 
 spec fn is_mostly_within(seed: u64, shape: Shape, net: [Event], key: [u8], error: Int) -> Bool {

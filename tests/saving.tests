@@ -1,0 +1,51 @@
+// Reads sketches back from bytes, as a caller would.
+import bytes
+import movers { Mover, Report, Shape, Sketch }
+
+// Users have files like this one, so don't write it again to make a test pass.
+const saved_earlier: [u8] = embed "golden/two_movers.sketch"
+
+test "a sketch that an earlier version saved still means the same" {
+  riser = Mover { key: copy "2001:db8::7:aaaa".bytes, change: 100 }
+  faller = Mover { key: copy "2001:db8::7:bbbb".bytes, change: -70 }
+  var sketch = Sketch.new(0xfedc_ba98_7654_3210, Shape { key_size: 16, rows: 3, columns: 4 })
+  for mover in [riser, faller] { sketch.add(mover.key, mover.change) }
+
+  loaded = bytes.try_decode<Sketch>(saved_earlier) else panic("it can't be read")
+  expect loaded == sketch
+
+  // The two keys share a bucket in one row.
+  expect loaded.report(50) == Report { risers: [riser], fallers: [faller], crowded_buckets: 1 }
+}
+
+fn small_saved_sketch() -> List<u8> {
+  var sketch = Sketch.new(1, Shape { key_size: 1, rows: 2, columns: 2 })
+  sketch.add("a", 100)
+  sketch.add("b", -70)
+  bytes.encode(sketch)
+}
+
+test "a saved sketch that's cut short or has more after it is refused" {
+  saved = small_saved_sketch()
+  for size in 0..saved.size { expect bytes.try_decode<Sketch>(saved[..size]) is none }
+  expect bytes.try_decode<Sketch>(saved + [0]) is none
+}
+
+// README.md warns of this, since the bytes have no checksum.
+test "a flipped bit can go unnoticed, but what's read is safe to use" {
+  saved = small_saved_sketch()
+  var accepted = 0
+  for at in 0..saved.size {
+    for bit in 0..8 {
+      var damaged = copy saved
+      damaged[at] ^= u8(1) << bit
+      var sketch = bytes.try_decode<Sketch>(damaged) else continue
+      accepted += 1
+      report = sketch.report(1)
+      for mover in report.risers + report.fallers { sketch.add(mover.key, -mover.change) }
+      expect sketch.minus(sketch) == Sketch.new(sketch.seed, sketch.shape)
+    }
+  }
+
+  expect accepted > 0
+}
