@@ -24,9 +24,15 @@ test "combining checks each bit's counter, and not just the total" {
   expect bucket.combined(bucket, :minus) == Bucket.new(1)
 }
 
+data NoRoom {}
+
 fn bucket_of(changes: [(u8, Count)]) -> Bucket {
   var bucket = Bucket.new(1)
-  for (key, amount) in changes { bucket.add([key], amount) }
+  for (key, amount) in changes {
+    if not bucket.has_room([key], amount) { fail NoRoom {} }
+    bucket.add([key], amount)
+  }
+
   bucket
 }
 
