@@ -202,6 +202,28 @@ test "a riser and a faller that cancel in one bucket are counted as a crowd" {
   expect sketch.report(100) == Report { ..empty_report, crowded_buckets: 1 }
 }
 
+test "one neighbor can't silence a change of twice the threshold" (own: Event, other: Event) {
+  if own.key == other.key or own.amount == 0 { return }
+  threshold = Int(own.amount).abs().ceil_div(2)
+  expect sketch_of(1, [own, other], single_bucket).report(threshold) != empty_report
+}
+
+// README.md warns of this. The bucket is read, so it isn't crowded, but its total falls short.
+test "a neighbor under the threshold can silence a smaller change" {
+  (own, other, threshold) = each((-2, 1, 2), (198, -99, 100))
+  sketch = sketch_with(single_bucket, [mover("me", own), mover("it", other)])
+  expect sketch.report(threshold) == empty_report
+}
+
+// README.md warns of this. No reader could do better, since every counter is zero.
+test "changes that cancel on both sides of every bit leave no trace in a bucket" {
+  changes = [mover("aa", 500), mover("ab", -500), mover("ba", -500), mover("bb", 500)]
+  expect sketch_with(single_bucket, changes) == Sketch.new(1, single_bucket)
+
+  report = sketch_with(Shape { key_size: 2 }, changes).report(100)
+  expect report.risers == [changes[0], changes[3]] and report.fallers == [changes[1], changes[2]]
+}
+
 test "a bucket that's read is still crowded if it hides a second mover" {
   sketch = sketch_with(single_bucket, [mover("up", 5000), mover("me", 200)])
   expect sketch.report(200)
