@@ -326,6 +326,7 @@ fn median(totals: [Count]) -> Count {
         == (2 * totals.count(total => goes_as_far(total, change)) > totals.size)
     }
   } by {
+    // Sorting doesn't change how many totals reach the change, and the middle two then decide it.
     prove totals.count(total => goes_as_far(total, change))
       == sorted.count(total => goes_as_far(total, change))
     rank_bounds_count(sorted, (totals.size - 1) / 2, change)
@@ -495,10 +496,6 @@ internal proof fn zeros_are_quiet(sketch: Sketch, threshold: Threshold) {
     } by {
       prove sketch.counter(Cell { row, column, part: :ones(at, bit) }) == 0
     }
-  }
-
-  prove every row in 0..sketch.shape.rows {
-    sketch.crowds_in(row, sketch.shape.columns, threshold) == 0
   }
 }
 

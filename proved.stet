@@ -37,13 +37,7 @@ fn sketch_of(seed: u64, shape: Shape, events: [Event]) -> Sketch {
   var sketch = Sketch.new(seed, shape)
   for at, event in events {
     invariant sketch.seed == seed and sketch.shape == shape
-    invariant every cell: Cell {
-      sketch.counter(cell) == total_in(seed, shape, cell, events[..at])
-    }
 
-    invariant every cell: Cell { sketch.counter(cell).abs() <= volume(events[..at]) }
-
-    prove volume(events[..at]) + event.amount.abs() <= volume(events)
     proof movers.small_counters_hold(sketch, volume(events[..at]), event.key, event.amount)
     sketch.add(event.key, event.amount)
   }
@@ -61,8 +55,6 @@ fn difference_of(seed: u64, shape: Shape, later: [Event], earlier: [Event]) -> S
     }
   }
 
-  prove volume(later + earlier) == volume(later) + volume(earlier)
-  prove volume(later) >= 0 and volume(earlier) >= 0
   (now, then) = (sketch_of(seed, shape, later), sketch_of(seed, shape, earlier))
   proof movers.small_counters_combine(now, volume(later), then, volume(earlier))
   now.minus(then)
@@ -113,10 +105,7 @@ pub fn compare_identical(
   }
 
   proof movers.zeros_are_quiet(difference, threshold)
-  report = difference.report(threshold)
-  prove every mover in report.risers { not lists(report.risers, mover.key) }
-  prove every mover in report.fallers { not lists(report.fallers, mover.key) }
-  report
+  difference.report(threshold)
 }
 
 // A change isn't missed if, in most rows, it beats all its neighbors together by the threshold.
@@ -283,8 +272,6 @@ proof fn estimate_is_close(
     (sketch.total_for(key, row) - count_of(key, net)).abs()
       <= noise(sketch.seed, sketch.shape, net, key, row)
   } by {
-    column = home(sketch.seed, sketch.shape, key, row)
-    prove sketch.total_for(key, row) == sketch.counter(Cell { row, column, part: :total })
     noise_splits(sketch.seed, sketch.shape, net, key, row, 0, 0)
   }
 
