@@ -1,11 +1,7 @@
 # Notes
 
 ## Open questions about the spec
-- **When does a row "support" a key?** The spec doesn't say. Here, it does if the total of the key's
-  bucket, and the key's own side of every bit there, all moved by the threshold or more, in the
-  reported direction. The total alone would let any key borrow the support of a large neighbor.
-- **Can a bucket be read and still be "too crowded"?** Here it can. If one change dominates a bucket
-  and hides a second that reaches the threshold, the first is read, and the bucket counts as crowded.
+None.
 
 ## Rules that must always hold
 1. Subtracting one period from another gives exactly the sketch of the net changes.
@@ -16,6 +12,11 @@
    the right side. A bucket that's too crowded to read is counted, and not passed over as quiet.
 5. Sketches with different seeds or shapes are never combined.
 6. No count silently overflows, and a call that's refused changes nothing.
+7. A row *supports* a key if the total of the key's bucket, and the key's own side of every bit
+   there, all moved by the threshold or more, in the reported direction. The total alone would let
+   any key borrow the support of a large neighbor.
+8. A bucket can be read and still be *too crowded*. If one change dominates a bucket and hides a
+   second that reaches the threshold, the first is read, and the bucket counts as crowded.
 
 ## Other rules
 - Movers with equal changes are listed in the order of their keys' bytes.
