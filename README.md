@@ -54,12 +54,16 @@ key. The key is reported if it hashes back to that bucket, and more than half of
 it: their total, and the key's side of every bit, moved by the threshold or more in the same
 direction. Its estimate is the median of its buckets' totals.
 
-A bucket is *crowded* if something in it moved by the threshold and no one key accounts for that: a
-bit is tied, both sides of a bit reached the threshold, or the key doesn't hash back.
+A bucket is *crowded* if its total or a side of a bit moved by the threshold, and no one key
+accounts for that: a bit is tied, both sides of a bit reached the threshold, or the key doesn't hash
+back.
 
 ## Choosing the numbers
 - **The results are candidates.** A change near the threshold may fall on either side of it, and a
   badly crowded sketch can give a wrong estimate or a key that never occurred.
+- **A mover can be missed even if no bucket is crowded.** At a threshold of 100, a rise of 198 gets
+  no support from a row where it shares a bucket with a fall of 99. Four or more keys can also
+  cancel in every counter of a bucket. A key is still found if it stands out in most of its rows.
 - **Use about five columns or more for each mover that you expect.** A few crowded buckets are
   normal, since other rows can still read their keys. If a large share of the `rows × columns`
   buckets are crowded, raise the threshold or use more columns.
@@ -79,25 +83,54 @@ by up to 10, and reports with a threshold of 1,000. The times are from a shared 
 | 1,024 | 200 | 0 | 73 | 81 of 5,120 | 0.2 to 0.4 µs | 3 to 5 ms |
 | 4,096 | 200 | 0 | 37 | 20 of 20,480 | 0.5 to 1.4 µs | 12 to 25 ms |
 
+## Saved sketches
+Reading checks that the bytes are well formed, that the numbers of rows, buckets and counters match
+the shape, and that each counter is within ±(2^62 − 1). **The check stops there.** There's no
+checksum, and the counters aren't compared with each other or with the seed. So a flipped bit in a
+counter or in the seed usually gives a sketch that's accepted, and whose reports may be wrong. If
+the bytes could be damaged or forged, keep a checksum or a signature with them.
+
 ## What's proved
-- Subtracting two periods gives exactly the sketch of their net changes.
-- Two periods in which every key has the same count report no movers and no crowded buckets.
+Of every sketch:
 - A key is listed exactly when a bucket that moved by the threshold spells it, it hashes back to
   that bucket, and most rows support it. The number of crowded buckets is exact.
+- No key is listed twice, or as both a riser and a faller. Each list begins with its largest change,
+  and equal changes are in the order of their keys' bytes.
+- An estimate is the median of the key's bucket totals. With an even number of rows, it's the number
+  nearest to zero between the middle two. A mover's `change` is that estimate, and reaches the
+  threshold in its list's direction.
+- Sketches with different seeds or shapes are never combined. If both differ, the failure names the
+  seeds.
+- No counter wraps around. `add`, `minus`, `plus` and `estimate` fail only for the reasons above,
+  and an `add` that fails changes nothing.
+- A key's buckets come from SipHash-2-4 of the whole key under the seed, by a fixed formula.
+- A saved sketch reads back the same, if its bytes haven't changed.
+
+Of whole periods, in proved.stet:
+- Subtracting two periods gives exactly the sketch of their net changes.
+- Two periods in which every key has the same count report no movers and no crowded buckets.
 - A change is listed, on the right side, if in most rows it's larger than the other changes in its
   bucket put together, by at least the threshold.
-- Sketches with different seeds or shapes are never combined.
-- No counter wraps around. `add`, `minus` and `plus` fail only for the reasons above, and an `add`
-  that fails changes nothing.
+- If in most rows the other changes in a key's bucket come to no more than some amount, ignoring
+  their signs, then the key's estimate is off by no more than that.
+- Counting two periods and subtracting them is never refused if the keys have the right size, and
+  all the amounts together, ignoring their signs, come to no more than 2^62 − 1.
 
-The laws about whole periods are in proved.stet.
+Where the proofs stop:
+- They're about calls that return. They assume that memory and time don't run out, and that the
+  claims of Stet's standard library hold, including those on sorting, SipHash and bytes.
+- They don't say how often keys share a bucket, or that a listed key really occurred.
+- Those about whole periods don't cover a sketch that was read from damaged bytes.
 
 ## What's only tested
-- The estimates, which are off by no more than the median, over the rows, of the other changes in
-  the key's bucket.
-- The order of the lists, and that no key is listed twice.
 - That the hash spreads keys evenly, and so how often movers are found in realistic traffic.
-- That a saved sketch reads back the same. Its sizes and counters are checked as it's read.
+- That the hash's numbers match a separate implementation, and that a sketch which an earlier
+  version saved still means the same. The formula's proof takes std's `splitmix.mix` as it finds it.
+- That bytes which are cut short, or have the wrong sizes or a counter out of range, are refused.
+- That a single neighbor can't hide a change of twice the threshold without crowding its bucket.
+- The failures' messages, and the sizes that `WrongKeySize` gives.
 
+## What's checked at run time
 A threshold or a dimension under 1 is a mistake in the caller, and panics. For a number from
-outside, use `Threshold.of(n)` or `Dimension.of(n)`.
+outside, use `Threshold.of(n)` or `Dimension.of(n)`. Saved bytes are checked on every read, as far
+as "Saved sketches" says.

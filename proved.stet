@@ -147,7 +147,7 @@ pub fn find_clear_change(
   sketch.report(threshold)
 }
 
-// If in most rows a key's neighbors move by no more than `error`, nor is its estimate off by more.
+// An estimate is off by no more than the key's neighbors moved, in any majority of the rows.
 pub fn estimate_change(seed: u64, shape: Shape, net: [Event], key: List<u8>) -> Int {
   claim if is_ordinary(shape, net) and key.size == shape.key_size { succeeds }
   claim if succeeds {
