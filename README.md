@@ -110,7 +110,7 @@ Of whole periods, in proved.stet:
 - Subtracting two periods gives exactly the sketch of their net changes.
 - Two periods in which every key has the same count report no movers and no crowded buckets.
 - A change is listed, on the right side, if in most rows it's larger than the other changes in its
-  bucket put together, by at least the threshold.
+  bucket put together, ignoring their signs, by at least the threshold.
 - If in most rows the other changes in a key's bucket come to no more than some amount, ignoring
   their signs, then the key's estimate is off by no more than that.
 - Counting two periods and subtracting them is never refused if the keys have the right size, and

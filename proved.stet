@@ -15,6 +15,20 @@ spec fn total_in(seed: u64, shape: Shape, cell: Cell, events: [Event]) -> Int {
   events.sum(event => if is_counted_in(seed, shape, event.key, cell) { event.amount } else { 0 })
 }
 
+// Whether `net` gives each key's change between two periods.
+spec fn is_net(net: [Event], later: [Event], earlier: [Event]) -> Bool {
+  every key: List<u8> {
+    count_of(key, net) == count_of(key, later) - count_of(key, earlier)
+  }
+}
+
+// Whether a sketch's counters hold these events, and nothing else.
+spec fn is_sketch_of(sketch: Sketch, events: [Event]) -> Bool {
+  every cell: Cell {
+    sketch.counter(cell) == total_in(sketch.seed, sketch.shape, cell, events)
+  }
+}
+
 // Adds up all the amounts, ignoring their signs.
 spec fn volume(events: [Event]) -> Int { events.sum(event => event.amount.abs()) }
 
@@ -26,10 +40,7 @@ spec fn is_ordinary(shape: Shape, events: [Event]) -> Bool {
 fn sketch_of(seed: u64, shape: Shape, events: [Event]) -> Sketch {
   claim if is_ordinary(shape, events) { succeeds }
   claim if succeeds { result.seed == seed and result.shape == shape }
-  claim if succeeds {
-    every cell: Cell { result.counter(cell) == total_in(seed, shape, cell, events) }
-  }
-
+  claim if succeeds { is_sketch_of(result, events) }
   claim if succeeds {
     every cell: Cell { result.counter(cell).abs() <= volume(events) }
   }
@@ -49,15 +60,25 @@ fn difference_of(seed: u64, shape: Shape, later: [Event], earlier: [Event]) -> S
   claim if is_ordinary(shape, later + earlier) { succeeds }
   claim if succeeds { result.seed == seed and result.shape == shape }
   claim if succeeds {
-    every cell: Cell {
-      result.counter(cell)
-        == total_in(seed, shape, cell, later) - total_in(seed, shape, cell, earlier)
+    every net: List<Event> {
+      if is_net(net, later, earlier) { is_sketch_of(result, net) }
     }
   }
 
   (now, then) = (sketch_of(seed, shape, later), sketch_of(seed, shape, earlier))
   proof movers.small_counters_combine(now, volume(later), then, volume(earlier))
-  now.minus(then)
+  difference = now.minus(then)
+  prove every net: List<Event> {
+    every cell: Cell {
+      if is_net(net, later, earlier) {
+        difference.counter(cell) == total_in(seed, shape, cell, net)
+      }
+    }
+  } by {
+    totals_follow_counts(seed, shape, cell, later, earlier, net)
+  }
+
+  difference
 }
 
 // Subtracting two periods gives the sketch of any list of their net changes.
@@ -68,19 +89,12 @@ pub fn difference_is_net(
   earlier: [Event],
   net: [Event],
 ) -> Bool {
-  proved require every key: List<u8> {
-    count_of(key, net) == count_of(key, later) - count_of(key, earlier)
-  }
-
+  proved require is_net(net, later, earlier)
   claim if is_ordinary(shape, later + earlier) and is_ordinary(shape, net) { succeeds }
   claim if succeeds { result }
 
   difference = difference_of(seed, shape, later, earlier)
   expected = sketch_of(seed, shape, net)
-  prove every cell: Cell { difference.counter(cell) == expected.counter(cell) } by {
-    totals_follow_counts(seed, shape, cell, later, earlier, net)
-  }
-
   proof movers.counters_decide(difference, expected)
   difference == expected
 }
@@ -100,10 +114,7 @@ pub fn compare_identical(
   }
 
   difference = difference_of(seed, shape, later, earlier)
-  prove every cell: Cell { difference.counter(cell) == 0 } by {
-    totals_follow_counts(seed, shape, cell, later, earlier, [])
-  }
-
+  prove is_net([], later, earlier)
   proof movers.zeros_are_quiet(difference, threshold)
   difference.report(threshold)
 }
@@ -112,20 +123,23 @@ pub fn compare_identical(
 pub fn find_clear_change(
   seed: u64,
   shape: Shape,
+  later: [Event],
+  earlier: [Event],
   net: [Event],
   key: List<u8>,
   threshold: Threshold,
 ) -> Report {
+  proved require is_net(net, later, earlier)
   proved require key.size == shape.key_size
   proved require 2
       * range_list(0, shape.rows).count(row => is_clear(seed, shape, net, key, row, threshold))
     > shape.rows
-  claim if is_ordinary(shape, net) { succeeds }
+  claim if is_ordinary(shape, later + earlier) { succeeds }
   claim if succeeds {
     lists(if count_of(key, net) > 0 { result.risers } else { result.fallers }, key)
   }
 
-  sketch = sketch_of(seed, shape, net)
+  sketch = difference_of(seed, shape, later, earlier)
   spec change = if count_of(key, net) > 0 { Int(threshold) } else { -threshold }
   prove every row in 0..shape.rows {
     if is_clear(seed, shape, net, key, row, threshold) {
@@ -148,8 +162,16 @@ pub fn find_clear_change(
 }
 
 // An estimate is off by no more than the key's neighbors moved, in any majority of the rows.
-pub fn estimate_change(seed: u64, shape: Shape, net: [Event], key: List<u8>) -> Int {
-  claim if is_ordinary(shape, net) and key.size == shape.key_size { succeeds }
+pub fn estimate_change(
+  seed: u64,
+  shape: Shape,
+  later: [Event],
+  earlier: [Event],
+  net: [Event],
+  key: List<u8>,
+) -> Int {
+  proved require is_net(net, later, earlier)
+  claim if is_ordinary(shape, later + earlier) and key.size == shape.key_size { succeeds }
   claim if succeeds {
     every error: Int {
       if is_mostly_within(seed, shape, net, key, error) {
@@ -158,7 +180,7 @@ pub fn estimate_change(seed: u64, shape: Shape, net: [Event], key: List<u8>) -> 
     }
   }
 
-  sketch = sketch_of(seed, shape, net)
+  sketch = difference_of(seed, shape, later, earlier)
   estimate = sketch.estimate(key)
   prove every error: Int {
     if is_mostly_within(seed, shape, net, key, error) {
@@ -226,10 +248,7 @@ proof fn clear_row_agrees(
 ) {
   require key.size == sketch.shape.key_size,
     is_clear(sketch.seed, sketch.shape, net, key, row, threshold)
-  require every cell: Cell {
-    sketch.counter(cell) == total_in(sketch.seed, sketch.shape, cell, net)
-  }
-
+  require is_sketch_of(sketch, net)
   claim sketch.is_read_in(row, key, threshold)
   claim sketch.is_backed_in(
     row,
@@ -262,10 +281,7 @@ proof fn estimate_is_close(
 ) {
   require key.size == sketch.shape.key_size, sketch.is_estimate(key, estimate)
   require is_mostly_within(sketch.seed, sketch.shape, net, key, error)
-  require every cell: Cell {
-    sketch.counter(cell) == total_in(sketch.seed, sketch.shape, cell, net)
-  }
-
+  require is_sketch_of(sketch, net)
   claim (estimate - count_of(key, net)).abs() <= error
 
   prove every row in 0..sketch.shape.rows {
@@ -331,10 +347,7 @@ proof fn totals_follow_counts(
   earlier: [Event],
   net: [Event],
 ) {
-  require every key: List<u8> {
-    count_of(key, net) == count_of(key, later) - count_of(key, earlier)
-  }
-
+  require is_net(net, later, earlier)
   claim total_in(seed, shape, cell, net)
     == total_in(seed, shape, cell, later) - total_in(seed, shape, cell, earlier)
   decreases later.size + earlier.size + net.size
