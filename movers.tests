@@ -208,11 +208,11 @@ test "one neighbor can't silence a change of twice the threshold" (own: Event, o
   expect sketch_of(1, [own, other], single_bucket).report(threshold) != empty_report
 }
 
-// README.md warns of this. The bucket is read, so it isn't crowded, but its total falls short.
-test "a neighbor under the threshold can silence a smaller change" {
-  (own, other, threshold) = each((-2, 1, 2), (198, -99, 100))
+// The bucket spells the larger change, but its total falls short of supporting it.
+test "a bucket is crowded if a neighbor takes away its key's support" {
+  (own, other, threshold) = each((-2, 1, 2), (198, -99, 100), (1000, -1, 1000))
   sketch = sketch_with(single_bucket, [mover("me", own), mover("it", other)])
-  expect sketch.report(threshold) == empty_report
+  expect sketch.report(threshold) == Report { ..empty_report, crowded_buckets: 1 }
 }
 
 // README.md warns of this. No reader could do better, since every counter is zero.

@@ -30,6 +30,17 @@ test "rare keys that moved are found, and the common ones that held steady aren'
   }
 }
 
+// The other keys' wobble holds some side of a bit under the threshold, so the rows don't support
+// it.
+test "a change just over the threshold doesn't look like a quiet period" {
+  sign = each(1, -1)
+  changes = changes_with(1, Map.of_pairs([(4000, sign * 520)]))
+  expect sign * changes.estimate(key_of(4000)) >= 500
+  report = changes.report(500)
+  expect report.risers.is_empty() and report.fallers.is_empty()
+  expect report.crowded_buckets > 0
+}
+
 test "a sketch with far too many movers says that it's crowded" {
   planted = Map.of_pairs(List.filled_by(5000, n => (n, if n % 2 == 0 { 1000 } else { -1000 })))
   report = changes_with(1, planted).report(500)
