@@ -305,6 +305,16 @@ pub spec fn Bucket.spells_byte(self, at: Size, byte: u8) -> Bool {
   }
 }
 
+// Two keys are on opposite sides of some bit.
+pub proof fn keys_part(a: [u8], b: [u8]) {
+  require a.size == b.size
+  claim if a != b {
+    any at in 0..a.size {
+      any bit in 0..8 { is_set(a[at], bit) != is_set(b[at], bit) }
+    }
+  }
+}
+
 // A bucket holds nothing but its counters.
 pub proof fn counters_decide(a: Bucket, b: Bucket) {
   require a.ones.size == b.ones.size, every part: Part { a.counter(part) == b.counter(part) }

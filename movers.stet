@@ -441,7 +441,7 @@ internal spec fn Sketch.is_estimate(self, key: [u8], estimate: Int) -> Bool {
 }
 
 // Whether a bucket moved as far as the threshold, and no one key of its own accounts for that.
-spec fn Sketch.is_crowded(self, row: Int, column: Int, threshold: Int) -> Bool {
+internal spec fn Sketch.is_crowded(self, row: Int, column: Int, threshold: Int) -> Bool {
   if not (0 <= row < @rows.size and 0 <= column < @shape.columns) { return false }
   it = @rows[row][column]
   not it.stays_under(threshold)
@@ -497,6 +497,29 @@ internal proof fn zeros_are_quiet(sketch: Sketch, threshold: Threshold) {
       prove sketch.counter(Cell { row, column, part: :ones(at, bit) }) == 0
     }
   }
+}
+
+// One crowded bucket is enough to show in a report's count.
+internal proof fn crowd_is_counted(sketch: Sketch, row: Int, column: Int, threshold: Int) {
+  claim if sketch.is_crowded(row, column, threshold) {
+    range_list(0, sketch.shape.rows).sum(r => sketch.crowds_in(r, sketch.shape.columns, threshold))
+      > 0
+  }
+
+  if sketch.is_crowded(row, column, threshold) {
+    (rows, columns) = (range_list(0, sketch.shape.rows), sketch.shape.columns)
+    one_is_counted(columns, column, c => sketch.is_crowded(row, c, threshold))
+    prove sketch.crowds_in(row, columns, threshold) > 0
+    sum_without(rows, row, r => sketch.crowds_in(r, columns, threshold))
+    sum_bounds(rows.without(row), r => sketch.crowds_in(r, columns, threshold), 0, columns)
+  }
+}
+
+proof fn one_is_counted(size: Int, at: Int, is_counted: fn(Int) -> Bool) {
+  require 0 <= at < size, is_counted(at)
+  claim range_list(0, size).count(is_counted) > 0
+
+  prove range_list(0, size)[at] == at
 }
 
 // There's room for an amount if there would be in the fullest counter.

@@ -202,10 +202,12 @@ test "a riser and a faller that cancel in one bucket are counted as a crowd" {
   expect sketch.report(100) == Report { ..empty_report, crowded_buckets: 1 }
 }
 
-test "one neighbor can't silence a change of twice the threshold" (own: Event, other: Event) {
+test "one neighbor can't silence a change that reaches the threshold" (own: Event, other: Event) {
   if own.key == other.key or own.amount == 0 { return }
-  threshold = Int(own.amount).abs().ceil_div(2)
-  expect sketch_of(1, [own, other], single_bucket).report(threshold) != empty_report
+  threshold = Int(own.amount).abs().ceil_div(each(1, 2))
+  report = sketch_of(1, [own, other], single_bucket).report(threshold)
+  listed = if own.amount > 0 { report.risers } else { report.fallers }
+  expect listed.any(it => it.key == key_of(own.key)) or report.crowded_buckets == 1
 }
 
 // The bucket spells the larger change, but its total falls short of supporting it.

@@ -161,6 +161,51 @@ pub fn find_clear_change(
   sketch.report(threshold)
 }
 
+// A key isn't dropped in silence if, in most rows, it outweighs its neighbors in a bucket that
+// moved by the threshold. Either it's listed, or the report admits to a crowd.
+pub fn find_or_flag_change(
+  seed: u64,
+  shape: Shape,
+  later: [Event],
+  earlier: [Event],
+  net: [Event],
+  key: List<u8>,
+  threshold: Threshold,
+) -> Report {
+  proved require is_net(net, later, earlier)
+  proved require key.size == shape.key_size
+  proved require 2
+      * range_list(0, shape.rows).count(row => stands_out(seed, shape, net, key, row, threshold))
+    > shape.rows
+  claim if is_ordinary(shape, later + earlier) { succeeds }
+  claim if succeeds {
+    lists(if count_of(key, net) > 0 { result.risers } else { result.fallers }, key)
+      or result.crowded_buckets > 0
+  }
+
+  sketch = difference_of(seed, shape, later, earlier)
+  report = sketch.report(threshold)
+  spec change = if count_of(key, net) > 0 { Int(threshold) } else { -threshold }
+  prove every row in 0..shape.rows {
+    if report.crowded_buckets <= 0 and stands_out(seed, shape, net, key, row, threshold) {
+      sketch.is_read_in(row, key, threshold) and sketch.is_backed_in(row, key, change)
+    }
+  } by {
+    leader_is_backed_or_crowded(sketch, net, key, row, threshold)
+    movers.crowd_is_counted(sketch, row, home(seed, shape, key, row), threshold)
+  }
+
+  prove if report.crowded_buckets <= 0 { sketch.has_majority(key, change) } by {
+    count_grows(
+      range_list(0, shape.rows),
+      row => stands_out(seed, shape, net, key, row, threshold),
+      row => sketch.is_backed_in(row, key, change),
+    )
+  }
+
+  report
+}
+
 // An estimate is off by no more than the key's neighbors moved, in any majority of the rows.
 pub fn estimate_change(
   seed: u64,
@@ -219,6 +264,28 @@ spec fn is_clear(
     and count_of(key, net).abs() >= noise(seed, shape, net, key, row) + threshold
 }
 
+// Whether a key outweighs its neighbors, in a bucket whose total or a side of a bit moved by the
+// threshold.
+spec fn stands_out(
+  seed: u64,
+  shape: Shape,
+  net: [Event],
+  key: [u8],
+  row: Int,
+  threshold: Int,
+) -> Bool {
+  if not (0 <= row < shape.rows) { return false }
+  column = home(seed, shape, key, row)
+  total = total_in(seed, shape, Cell { row, column, part: :total }, net)
+  count_of(key, net).abs() > noise(seed, shape, net, key, row)
+    and (total.abs() >= threshold or any at in 0..shape.key_size {
+      any bit in 0..8 {
+        ones = total_in(seed, shape, Cell { row, column, part: :ones(at, bit) }, net)
+        ones.abs() >= threshold or (total - ones).abs() >= threshold
+      }
+    })
+}
+
 // How far the other keys in a key's bucket moved, in all.
 spec fn noise(seed: u64, shape: Shape, net: [Event], key: [u8], row: Size) -> Int {
   net.sum(
@@ -256,11 +323,53 @@ proof fn clear_row_agrees(
     if count_of(key, net) > 0 { Int(threshold) } else { -threshold },
   )
 
+  bucket_is_near_change(sketch, net, key, row)
+}
+
+proof fn leader_is_backed_or_crowded(
+  sketch: Sketch,
+  net: [Event],
+  key: List<u8>,
+  row: Size,
+  threshold: Threshold,
+) {
+  require key.size == sketch.shape.key_size, is_sketch_of(sketch, net)
+  require stands_out(sketch.seed, sketch.shape, net, key, row, threshold)
+
+  spec change = if count_of(key, net) > 0 { Int(threshold) } else { -threshold }
+  claim sketch.is_read_in(row, key, threshold)
+  claim sketch.is_backed_in(row, key, change)
+    or sketch.is_crowded(row, home(sketch.seed, sketch.shape, key, row), threshold)
+
+  bucket_is_near_change(sketch, net, key, row)
   column = home(sketch.seed, sketch.shape, key, row)
   it = sketch.bucket_at(row, column)
   prove it.total == sketch.counter(Cell { row, column, part: :total })
-  noise_splits(sketch.seed, sketch.shape, net, key, row, 0, 0)
   prove every at in 0..key.size {
+    every bit in 0..8 {
+      it.counter(:ones(at, bit))
+        == total_in(sketch.seed, sketch.shape, Cell { row, column, part: :ones(at, bit) }, net)
+    }
+  } by {
+    prove it.counter(:ones(at, bit)) == sketch.counter(Cell { row, column, part: :ones(at, bit) })
+  }
+
+  prove it.spells(key)
+  prove every other: List<u8> {
+    if it.spells(other) { other == key }
+  } by {
+    bucket.keys_part(other, key)
+  }
+}
+
+// A bucket differs from one that held the key alone by no more than the noise.
+proof fn bucket_is_near_change(sketch: Sketch, net: [Event], key: List<u8>, row: Size) {
+  require key.size == sketch.shape.key_size, row < sketch.shape.rows, is_sketch_of(sketch, net)
+
+  spec column = home(sketch.seed, sketch.shape, key, row)
+  spec it = sketch.bucket_at(row, column)
+  claim (it.total - count_of(key, net)).abs() <= noise(sketch.seed, sketch.shape, net, key, row)
+  claim every at in 0..key.size {
     every bit in 0..8 {
       (it.total_where(at, bit, is_set(key[at], bit)) - count_of(key, net)).abs()
           + it.total_where(at, bit, not is_set(key[at], bit)).abs()
@@ -269,6 +378,9 @@ proof fn clear_row_agrees(
   } by {
     noise_splits(sketch.seed, sketch.shape, net, key, row, at, bit)
   }
+
+  prove it.total == sketch.counter(Cell { row, column, part: :total })
+  noise_splits(sketch.seed, sketch.shape, net, key, row, 0, 0)
 }
 
 // Most totals are close to the true change, and most reach the estimate, so some row does both.
