@@ -55,15 +55,15 @@ it: their total, and the key's side of every bit, moved by the threshold or more
 direction. Its estimate is the median of its buckets' totals.
 
 A bucket is *crowded* if its total or a side of a bit moved by the threshold, and no one key
-accounts for that: a bit is tied, both sides of a bit reached the threshold, or the key doesn't hash
-back.
+accounts for that: a bit is tied, both sides of a bit reached the threshold, or the key that it
+spells doesn't hash back or isn't supported there.
 
 ## Choosing the numbers
 - **The results are candidates.** A change near the threshold may fall on either side of it, and a
   badly crowded sketch can give a wrong estimate or a key that never occurred.
-- **A mover can be missed even if no bucket is crowded.** At a threshold of 100, a rise of 198 gets
-  no support from a row where it shares a bucket with a fall of 99. Four or more keys can also
-  cancel in every counter of a bucket. A key is still found if it stands out in most of its rows.
+- **A mover can be missed even if no bucket is crowded.** Two or more neighbors can together hold
+  every counter of its bucket under the threshold, and four keys can cancel there exactly. A key is
+  still found if it stands out in most of its rows.
 - **Use about five columns or more for each mover that you expect.** A few crowded buckets are
   normal, since other rows can still read their keys. If a large share of the `rows × columns`
   buckets are crowded, raise the threshold or use more columns.
@@ -79,7 +79,7 @@ by up to 10, and reports with a threshold of 1,000. The times are from a shared 
 | Columns | Found | False | Median error | Crowded | `add` | `minus` and `report` |
 |-:|-:|-:|-:|-:|-:|-:|
 | 64 | 41 | 0 | 3,123 | 306 of 320 | 0.2 µs | under 1 ms |
-| 256 | 181 | 0 | 302 | 241 of 1,280 | 0.2 µs | 1 ms |
+| 256 | 181 | 0 | 302 | 242 of 1,280 | 0.2 µs | 1 ms |
 | 1,024 | 200 | 0 | 73 | 81 of 5,120 | 0.2 to 0.4 µs | 3 to 5 ms |
 | 4,096 | 200 | 0 | 37 | 20 of 20,480 | 0.5 to 1.4 µs | 12 to 25 ms |
 
@@ -111,6 +111,9 @@ Of whole periods, in proved.stet:
 - Two periods in which every key has the same count report no movers and no crowded buckets.
 - A change is listed, on the right side, if in most rows it's larger than the other changes in its
   bucket put together, ignoring their signs, by at least the threshold.
+- If in most rows a change is larger than those others by any amount, and its bucket's total or a
+  side of a bit moved by the threshold, then it's listed on the right side or some bucket is counted
+  as crowded.
 - If in most rows the other changes in a key's bucket come to no more than some amount, ignoring
   their signs, then the key's estimate is off by no more than that.
 - Counting two periods and subtracting them is never refused if the keys have the right size, and
@@ -127,7 +130,7 @@ Where the proofs stop:
 - That the hash's numbers match a separate implementation, and that a sketch which an earlier
   version saved still means the same. The formula's proof takes std's `splitmix.mix` as it finds it.
 - That bytes which are cut short, or have the wrong sizes or a counter out of range, are refused.
-- That a single neighbor can't hide a change of twice the threshold without crowding its bucket.
+- That a single neighbor can't hide a change that reaches the threshold without crowding its bucket.
 - The failures' messages, and the sizes that `WrongKeySize` gives.
 
 ## What's checked at run time

@@ -136,8 +136,16 @@ pub fn Bucket.is_quiet(self, threshold: Int) -> Bool {
   true
 }
 
+// Whether one key accounts for all that moved here. If its neighbors take away its support, or move
+// as far as the threshold themselves, a mover may go unlisted.
+pub fn Bucket.is_explained_by(self, key: [u8], threshold: Int) -> Bool {
+  require key.size == @ones.size, threshold > 0
+
+  (@supports(key, threshold) or @supports(key, -threshold)) and not @is_divided(threshold)
+}
+
 // Whether both sides of some bit moved as far as the threshold, which one key can't do.
-pub fn Bucket.is_divided(self, threshold: Int) -> Bool {
+fn Bucket.is_divided(self, threshold: Int) -> Bool {
   claim result == @moves_on_both_sides(threshold)
 
   for at in 0..@ones.size {

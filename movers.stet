@@ -223,7 +223,10 @@ pub fn Sketch.report(self, threshold: Threshold) -> Report {
       bucket = @rows[row][column]
       if bucket.is_quiet(threshold) { continue }
       key = @decoded_key(row, column)
-      if key is none or bucket.is_divided(threshold) { crowded_buckets += 1 }
+      is_explained = key is some(found) and bucket.is_explained_by(found, threshold)
+      if not is_explained { crowded_buckets += 1 }
+
+      // Other rows may support a key that was read from a crowded bucket.
       if key is some(found) { candidates.add(found) }
     }
   }
@@ -445,8 +448,9 @@ internal spec fn Sketch.is_crowded(self, row: Int, column: Int, threshold: Int) 
   if not (0 <= row < @rows.size and 0 <= column < @shape.columns) { return false }
   it = @rows[row][column]
   not it.stays_under(threshold)
-    and (it.moves_on_both_sides(threshold)
-      or not any key: List<u8> { @decodes_to(row, column, key) })
+    and (it.moves_on_both_sides(threshold) or not any key: List<u8> {
+      @decodes_to(row, column, key) and (it.backs(key, threshold) or it.backs(key, -threshold))
+    })
 }
 
 // Counts the crowded buckets among the first columns of a row.
