@@ -1,7 +1,11 @@
 # Notes
 
 ## Open questions about the spec
-None.
+- **May rule 8 say "if both beat the rest of the bucket by the threshold"?** That much is what's
+  built. As it's written, it asks more than the counters can tell: at a threshold of 200, changes of
+  5,000, 200 and −1 can give the same bucket as 5,001, 199 and −1, and it isn't counted as crowded.
+  The alternative is to count every bucket that shows a second key, which is nearly all of those
+  that hold a mover in real traffic.
 
 ## Rules that must always hold
 1. Subtracting one period from another gives exactly the sketch of the net changes.

@@ -114,6 +114,8 @@ Of whole periods, in proved.stet:
 - If in most rows a change is larger than those others by any amount, and its bucket's total or a
   side of a bit moved by the threshold, then it's listed on the right side or some bucket is counted
   as crowded.
+- If two keys share a bucket, and each change is larger than the rest of that bucket's put together,
+  ignoring their signs, by at least the threshold, then `crowded_buckets` isn't 0.
 - If in most rows the other changes in a key's bucket come to no more than some amount, ignoring
   their signs, then the key's estimate is off by no more than that.
 - Counting two periods and subtracting them is never refused if the keys have the right size, and

@@ -233,6 +233,14 @@ test "a bucket that's read is still crowded if it hides a second mover" {
   expect sketch.report(201) == Report { ..empty_report, risers: [mover("up", 5200)] }
 }
 
+// NOTES.md asks about this. Counting the first bucket would mean counting the second too.
+test "a third key can make a hidden mover look like a change under the threshold" {
+  hidden = sketch_with(single_bucket, [mover("a0", 5000), mover("a1", 200), mover("a3", -1)])
+  harmless = sketch_with(single_bucket, [mover("a0", 5001), mover("a1", 199), mover("a2", -1)])
+  expect hidden == harmless
+  expect hidden.report(200) == Report { ..empty_report, risers: [mover("a0", 5199)] }
+}
+
 test "a key that doesn't hash back isn't reported, even if its own bucket supports it" {
   var sketch = Sketch.new(1, Shape { key_size: 2, rows: 1, columns: 2 })
   home = column_of(hash_key(1, "up"), 0, 2)

@@ -206,6 +206,32 @@ pub fn find_or_flag_change(
   report
 }
 
+// Two keys that share a bucket crowd it, if each beats the rest of the bucket by the threshold.
+pub fn flag_shared_bucket(
+  seed: u64,
+  shape: Shape,
+  later: [Event],
+  earlier: [Event],
+  net: [Event],
+  first: List<u8>,
+  second: List<u8>,
+  row: Size,
+  threshold: Threshold,
+) -> Report {
+  proved require is_net(net, later, earlier)
+  proved require first.size == shape.key_size, second.size == shape.key_size, first != second
+  proved require row < shape.rows, home(seed, shape, first, row) == home(seed, shape, second, row)
+  proved require min(count_of(first, net).abs(), count_of(second, net).abs())
+    >= noise(seed, shape, without(second, net), first, row) + threshold
+  claim if is_ordinary(shape, later + earlier) { succeeds }
+  claim if succeeds { result.crowded_buckets > 0 }
+
+  sketch = difference_of(seed, shape, later, earlier)
+  proof two_movers_divide(sketch, net, first, second, row, threshold)
+  proof movers.crowd_is_counted(sketch, row, home(seed, shape, first, row), threshold)
+  sketch.report(threshold)
+}
+
 // An estimate is off by no more than the key's neighbors moved, in any majority of the rows.
 pub fn estimate_change(
   seed: u64,
@@ -360,6 +386,48 @@ proof fn leader_is_backed_or_crowded(
   } by {
     bucket.keys_part(other, key)
   }
+}
+
+// On a bit where two keys differ, each moves its own side.
+proof fn two_movers_divide(
+  sketch: Sketch,
+  net: [Event],
+  first: List<u8>,
+  second: List<u8>,
+  row: Size,
+  threshold: Threshold,
+) {
+  require first.size == sketch.shape.key_size, second.size == first.size, first != second
+  require row < sketch.shape.rows, is_sketch_of(sketch, net)
+
+  spec column = home(sketch.seed, sketch.shape, first, row)
+  spec rest = noise(sketch.seed, sketch.shape, without(second, net), first, row)
+
+  require home(sketch.seed, sketch.shape, second, row) == column
+  require min(count_of(first, net).abs(), count_of(second, net).abs()) >= rest + threshold
+
+  claim sketch.is_crowded(row, column, threshold)
+
+  it = sketch.bucket_at(row, column)
+  total = Cell { row, column, part: :total }
+  prove it.total == sketch.counter(total)
+  removing_a_key(sketch.seed, sketch.shape, total, second, net)
+  prove count_of(first, without(second, net)) == count_of(first, net)
+  prove every at in 0..first.size {
+    every bit in 0..8 {
+      if is_set(first[at], bit) != is_set(second[at], bit) {
+        it.total_where(at, bit, true).abs() >= threshold
+          and it.total_where(at, bit, false).abs() >= threshold
+      }
+    }
+  } by {
+    ones = Cell { row, column, part: :ones(at, bit) }
+    prove it.counter(:ones(at, bit)) == sketch.counter(ones)
+    removing_a_key(sketch.seed, sketch.shape, ones, second, net)
+    noise_splits(sketch.seed, sketch.shape, without(second, net), first, row, at, bit)
+  }
+
+  bucket.keys_part(first, second)
 }
 
 // A bucket differs from one that held the key alone by no more than the noise.
