@@ -59,8 +59,8 @@ accounts for that: a bit is tied, both sides of a bit reached the threshold, or 
 spells doesn't hash back or isn't supported there.
 
 ## Choosing the numbers
-- **The results are candidates.** A change near the threshold may fall on either side of it, and a
-  badly crowded sketch can give a wrong estimate or a key that never occurred.
+- **The results are candidates.** With too few columns, a sketch can give a wrong estimate or a key
+  that never occurred, even if no bucket is counted as crowded.
 - **A mover can be missed even if no bucket is crowded.** Two or more neighbors can together hold
   every counter of its bucket under the threshold, and four keys can cancel there exactly. A key is
   still found if it stands out in most of its rows.
@@ -118,6 +118,8 @@ Of whole periods, in proved.stet:
   ignoring their signs, by at least the threshold, then `crowded_buckets` isn't 0.
 - If in most rows the other changes in a key's bucket come to no more than some amount, ignoring
   their signs, then the key's estimate is off by no more than that.
+- Such a key is listed only if its true change, give or take that amount, reaches the threshold in
+  its list's direction. So a key that held steady isn't listed if that amount is under the threshold.
 - Counting two periods and subtracting them is never refused if the keys have the right size, and
   all the amounts together, ignoring their signs, come to no more than 2^62 − 1.
 

@@ -281,6 +281,23 @@ test "a change that clears the noise is reported once" (
   }
 }
 
+test "a listed key moved that way, to within the noise" (seed: u64, events: [Event]) {
+  threshold = each(1, 100)
+  report = sketch_of(seed, events).report(threshold)
+  for n in 0..12 {
+    key = KeyNumber(n)
+    (change, error) = (count_of(key, events), median_noise(seed, key, events))
+    if report.risers.any(it => it.key == key_of(key)) { expect change + error >= threshold }
+    if report.fallers.any(it => it.key == key_of(key)) { expect change - error <= -threshold }
+  }
+}
+
+// README.md warns of this. Each of the three keys has two of the fourth's bits.
+test "small changes in one bucket can spell a key that never occurred" {
+  sketch = sketch_with(single_bucket, [mover("a3", 60), mover("a5", 60), mover("a6", 60)])
+  expect sketch.report(100) == Report { ..empty_report, risers: [mover("a7", 180)] }
+}
+
 test "a lower threshold never drops a mover" (seed: u64, events: [Event], threshold: Threshold) {
   sketch = sketch_of(seed, events)
   (few, many) = (sketch.report(threshold), sketch.report(threshold.ceil_div(2)))

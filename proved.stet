@@ -264,6 +264,34 @@ pub fn estimate_change(
   estimate
 }
 
+// A key isn't blamed for a change unless its own, with what its neighbors could add in any majority
+// of the rows, reaches the threshold in that direction.
+pub fn spare_steady_key(
+  seed: u64,
+  shape: Shape,
+  later: [Event],
+  earlier: [Event],
+  net: [Event],
+  key: List<u8>,
+  error: Int,
+  threshold: Threshold,
+) -> Report {
+  proved require is_net(net, later, earlier)
+  proved require key.size == shape.key_size, is_mostly_within(seed, shape, net, key, error)
+  claim if is_ordinary(shape, later + earlier) { succeeds }
+  claim if succeeds and lists(result.risers, key) { count_of(key, net) + error >= threshold }
+  claim if succeeds and lists(result.fallers, key) { count_of(key, net) - error <= -threshold }
+
+  sketch = difference_of(seed, shape, later, earlier)
+  prove every estimate: Count {
+    if sketch.is_estimate(key, estimate) { (estimate - count_of(key, net)).abs() <= error }
+  } by {
+    estimate_is_close(sketch, net, key, estimate, error)
+  }
+
+  sketch.report(threshold)
+}
+
 // Saving a sketch loses nothing.
 pub proof fn saved_sketch_reads_back(sketch: Sketch) {
   claim bytes.try_decode<Sketch>(bytes.encode(sketch)) == sketch
