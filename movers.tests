@@ -321,7 +321,8 @@ test "a saved sketch reads back the same" (seed: u64, events: [Event]) {
 }
 
 // These have the same bytes as a Sketch and its buckets, but none of their rules.
-data LooseSketch is Bytes { seed: u64, shape: Shape, rows: List<List<LooseBucket>> }
+data LooseSketch is Bytes { seed: u64, shape: LooseShape, rows: List<List<LooseBucket>> }
+data LooseShape { key_size: Int, rows: Int, columns: Int }
 data LooseBucket { total: Int, ones: List<[Int; 8]> }
 
 test "bytes that break a sketch's rules are refused" {
@@ -338,4 +339,12 @@ test "bytes that break a sketch's rules are refused" {
   }
 
   expect bytes.try_decode<Sketch>(bytes.encode(loose)) is none
+}
+
+test "a saved sketch with a dimension of zero is refused, even if its lists agree" {
+  shape = LooseShape { key_size: each(0, 1), rows: each(0, 1), columns: each(0, 1) }
+  empty = LooseBucket { total: 0, ones: List.filled(shape.key_size, [0; 8]) }
+  rows = List.filled(shape.rows, List.filled(shape.columns, empty))
+  loaded = bytes.try_decode<Sketch>(bytes.encode(LooseSketch { seed: 1, shape, rows }))
+  expect (loaded is none) == [shape.key_size, shape.rows, shape.columns].has(0)
 }
