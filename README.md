@@ -37,7 +37,7 @@ demo/main.stet does the same with 50,000 clients of a web site.
 | Call | What it does |
 |-|-|
 | `Sketch.new(seed, shape)` | Makes an empty sketch. A `Shape` has a `key_size` in bytes, `rows` (5) and `columns` (1,024). |
-| `add(key, amount = 1)` | Adds to a key's count, or takes from it. For a number as a key, pass `id.be_bytes()`. |
+| `add(key, amount = 1)` | Adds to a key's count, or takes from it. For a number as a key, pass `u64(id).be_bytes()`, which is 8 bytes. |
 | `minus(earlier)` | Returns the sketch of the net changes. |
 | `plus(other)` | Returns the sketch of two streams together. |
 | `report(threshold)` | Returns `risers` and `fallers`, each with its largest change first, and `crowded_buckets`. |
@@ -61,6 +61,10 @@ spells doesn't hash back or isn't supported there.
 ## Choosing the numbers
 - **The results are candidates.** With too few columns, a sketch can give a wrong estimate or a key
   that never occurred, even if no bucket is counted as crowded.
+- **Set the threshold well under the smallest change that you need listed.** Support takes every one
+  of a key's counters, so noise nearly always works against it. Among the benchmark's million keys,
+  at a threshold of 1,000, the default shape lists 2% of changes of 1,100, 36% at 1,200 and all of
+  them at 1,400. The rest only show as crowded buckets.
 - **A mover can be missed even if no bucket is crowded.** Two or more neighbors can together hold
   every counter of its bucket under the threshold, and four keys can cancel there exactly. A key is
   still found if it stands out in most of its rows.
@@ -72,6 +76,8 @@ spells doesn't hash back or isn't supported there.
   hide each other.
 - **A sketch takes about `rows × columns × (64 × key_size + 32)` bytes,** which is 2.8 MB for 8-byte
   keys in the default shape.
+- **Keep the rows few.** `report` checks each key that it reads against every row, so its time can
+  grow with the square of their number.
 
 bench/main.stet plants 200 changes of 1,500 to 11,450 among a million 8-byte keys that each wobble
 by up to 10, and reports with a threshold of 1,000. The times are from a shared server, and vary.
@@ -89,6 +95,9 @@ the shape, and that each counter is within ±(2^62 − 1). **The check stops the
 checksum, and the counters aren't compared with each other or with the seed. So a flipped bit in a
 counter or in the seed usually gives a sketch that's accepted, and whose reports may be wrong. If
 the bytes could be damaged or forged, keep a checksum or a signature with them.
+
+The shape comes from the bytes too, so compare `sketch.shape` with the one that you expect before
+you call `report`. A forged 1.4 MB sketch with 40,000 rows keeps it busy for about 40 seconds.
 
 ## What's proved
 Of every sketch:
@@ -139,5 +148,6 @@ Where the proofs stop:
 
 ## What's checked at run time
 A threshold or a dimension under 1 is a mistake in the caller, and panics. For a number from
-outside, use `Threshold.of(n)` or `Dimension.of(n)`. Saved bytes are checked on every read, as far
-as "Saved sketches" says.
+outside, use `Threshold.of(n)` or `Dimension.of(n)`. Give a dimension an upper limit of your own as
+well, since a shape that doesn't fit in memory ends the program. Saved bytes are checked on every
+read, as far as "Saved sketches" says.
