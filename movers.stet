@@ -411,7 +411,7 @@ internal spec fn Sketch.is_read_in(self, row: Int, key: [u8], threshold: Int) ->
     and not @rows[row][home(@seed, @shape, key, row)].stays_under(threshold)
 }
 
-spec fn Sketch.is_read(self, key: [u8], threshold: Int) -> Bool {
+internal spec fn Sketch.is_read(self, key: [u8], threshold: Int) -> Bool {
   any row in 0..@shape.rows { @is_read_in(row, key, threshold) }
 }
 

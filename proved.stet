@@ -149,7 +149,11 @@ pub fn find_clear_change(
     clear_row_agrees(sketch, net, key, row, threshold)
   }
 
-  // Without this step, the search takes most of a minute.
+  // Without these two steps, the search takes most of a minute.
+  prove sketch.is_read(key, threshold) by {
+    count_range(range_list(0, shape.rows), row => is_clear(seed, shape, net, key, row, threshold))
+  }
+
   prove sketch.has_majority(key, change) by {
     count_grows(
       range_list(0, shape.rows),
@@ -193,6 +197,10 @@ pub fn find_or_flag_change(
   } by {
     leader_is_backed_or_crowded(sketch, net, key, row, threshold)
     movers.crowd_is_counted(sketch, row, home(seed, shape, key, row), threshold)
+  }
+
+  prove if report.crowded_buckets <= 0 { sketch.is_read(key, threshold) } by {
+    count_range(range_list(0, shape.rows), row => stands_out(seed, shape, net, key, row, threshold))
   }
 
   prove if report.crowded_buckets <= 0 { sketch.has_majority(key, change) } by {
