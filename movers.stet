@@ -513,9 +513,7 @@ internal proof fn crowd_is_counted(sketch: Sketch, row: Int, column: Int, thresh
   if sketch.is_crowded(row, column, threshold) {
     (rows, columns) = (range_list(0, sketch.shape.rows), sketch.shape.columns)
     one_is_counted(columns, column, c => sketch.is_crowded(row, c, threshold))
-    prove sketch.crowds_in(row, columns, threshold) > 0
     sum_without(rows, row, r => sketch.crowds_in(r, columns, threshold))
-    sum_bounds(rows.without(row), r => sketch.crowds_in(r, columns, threshold), 0, columns)
   }
 }
 

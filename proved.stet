@@ -114,7 +114,6 @@ pub fn compare_identical(
   }
 
   difference = difference_of(seed, shape, later, earlier)
-  prove is_net([], later, earlier)
   proof movers.zeros_are_quiet(difference, threshold)
   difference.report(threshold)
 }
@@ -150,9 +149,7 @@ pub fn find_clear_change(
   }
 
   // Without these two steps, the search takes most of a minute.
-  prove sketch.is_read(key, threshold) by {
-    count_range(range_list(0, shape.rows), row => is_clear(seed, shape, net, key, row, threshold))
-  }
+  prove sketch.is_read(key, threshold)
 
   prove sketch.has_majority(key, change) by {
     count_grows(
@@ -407,15 +404,6 @@ proof fn leader_is_backed_or_crowded(
   column = home(sketch.seed, sketch.shape, key, row)
   it = sketch.bucket_at(row, column)
   prove it.total == sketch.counter(Cell { row, column, part: :total })
-  prove every at in 0..key.size {
-    every bit in 0..8 {
-      it.counter(:ones(at, bit))
-        == total_in(sketch.seed, sketch.shape, Cell { row, column, part: :ones(at, bit) }, net)
-    }
-  } by {
-    prove it.counter(:ones(at, bit)) == sketch.counter(Cell { row, column, part: :ones(at, bit) })
-  }
-
   prove it.spells(key)
   prove every other: List<u8> {
     if it.spells(other) { other == key }
@@ -448,7 +436,6 @@ proof fn two_movers_divide(
   total = Cell { row, column, part: :total }
   prove it.total == sketch.counter(total)
   removing_a_key(sketch.seed, sketch.shape, total, second, net)
-  prove count_of(first, without(second, net)) == count_of(first, net)
   prove every at in 0..first.size {
     every bit in 0..8 {
       if is_set(first[at], bit) != is_set(second[at], bit) {
@@ -483,7 +470,6 @@ proof fn bucket_is_near_change(sketch: Sketch, net: [Event], key: List<u8>, row:
     noise_splits(sketch.seed, sketch.shape, net, key, row, at, bit)
   }
 
-  prove it.total == sketch.counter(Cell { row, column, part: :total })
   noise_splits(sketch.seed, sketch.shape, net, key, row, 0, 0)
 }
 
