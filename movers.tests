@@ -217,6 +217,13 @@ test "a bucket is crowded if a neighbor takes away its key's support" {
   expect sketch.report(threshold) == Report { ..empty_report, crowded_buckets: 1 }
 }
 
+// README.md warns of this. On every bit, one of the neighbors is on the key's side.
+test "two neighbors can hold all of a mover's counters under the threshold" {
+  sketch = sketch_with(single_bucket, [mover("a0", 100), mover("a1", -1), mover("a2", -1)])
+  expect sketch.report(100) == empty_report
+  expect sketch.report(98) == Report { ..empty_report, risers: [mover("a0", 98)] }
+}
+
 // README.md warns of this. No reader could do better, since every counter is zero.
 test "changes that cancel on both sides of every bit leave no trace in a bucket" {
   changes = [mover("aa", 500), mover("ab", -500), mover("ba", -500), mover("bb", 500)]
