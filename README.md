@@ -128,7 +128,7 @@ Of whole periods, in proved.stet:
 - If in most rows the other changes in a key's bucket come to no more than some amount, ignoring
   their signs, then the key's estimate is off by no more than that.
 - Such a key is listed only if its true change, give or take that amount, reaches the threshold in
-  its list's direction. So a key that held steady isn't listed if that amount is under the threshold.
+  its list's direction. So a steady key isn't listed if that amount is under the threshold.
 - Counting two periods and subtracting them is never refused if the keys have the right size, and
   all the amounts together, ignoring their signs, come to no more than 2^62 − 1.
 
