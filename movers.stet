@@ -6,6 +6,7 @@ must only panic explicitly
 
 import bytes { Bytes }
 import ./bucket { Bucket, Part, Sign, feeds, fits, goes_as_far }
+import ./growth
 import ./hashing { column_of, hash_key }
 
 pub type Count = bucket.Count
@@ -15,6 +16,10 @@ pub const max_count = bucket.max_count
 
 pub type Threshold = Int where it >= 1
 pub type Dimension = Size where it >= 1
+
+// An exact fraction, made from two whole numbers from 1 to `max_count`.
+pub type Growth = growth.Growth
+pub type GrowthTerm = growth.Term
 
 // Every key is `key_size` bytes long, and goes to one of the `columns` buckets in each row.
 pub data Shape { key_size: Dimension, rows: Dimension = 5, columns: Dimension = 1024 }
