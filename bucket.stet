@@ -102,34 +102,85 @@ pub fn Bucket.combined(self, other: Bucket, sign: Sign) -> Bucket? {
   Bucket { total, ones }
 }
 
-// Whether every count that the key belongs to moved at least as far as `change`, and the same way.
-// The total alone would let any key borrow the support of a large neighbor.
-pub fn Bucket.supports(self, key: [u8], change: Int) -> Bool {
-  require key.size == @ones.size
-  claim result == @backs(key, change)
+// What it takes to read a bucket. Its counters are fractions with one denominator, so they can be
+// compared exactly, by their numerators.
+internal trait Counters {
+  // Each kind of bucket has its own, since an i128 would make a Bucket twice as slow to read.
+  type Numerator: Number
 
-  for at, byte in key {
-    for bit in 0..8 {
-      if not reaches(@side(at, bit, has_bit(byte, bit)), change) { return false }
+  key_size(self) -> Size uses nothing
+  numerator_of(self, whole: Int) -> Self.Numerator uses nothing
+
+  // Each bit splits the total in two sides: the keys that have it set, and those that don't.
+  side(self, at: Int, bit: Bit, value: Bool) -> Self.Numerator uses nothing
+    proved require 0 <= at < @key_size()
+
+  // How far a side is from zero.
+  moved(self, at: Int, bit: Bit, value: Bool) -> Self.Numerator uses nothing
+    proved require 0 <= at < @key_size()
+
+  // Rounds toward zero, so the result reaches a whole number exactly when the total does.
+  rounded_total(self) -> Count uses nothing
+    claim every change: Int {
+      if change != 0 { goes_as_far(result, change) == @total_reaches(change) }
+    }
+
+  // The claims are about these: a counter's value is `counter(part) / denominator()`.
+  spec counter(self, part: Part) -> Int
+  spec denominator(self) -> Int
+}
+
+pub Bucket is Counters {
+  fn key_size(self) -> Size { @ones.size }
+  fn numerator_of(self, whole: Int) -> Int { whole }
+  fn rounded_total(self) -> Count { @total }
+
+  fn side(self, at: Int, bit: Bit, value: Bool) -> Int {
+    if value { @ones[at][bit] } else { @total - @ones[at][bit] }
+  }
+
+  fn moved(self, at: Int, bit: Bit, value: Bool) -> Int { @side(at, bit, value).abs() }
+
+  spec fn counter(self, part: Part) -> Int {
+    match part {
+      :total => @total
+      :ones(at, bit) => if at < @ones.size { @ones[at][bit] } else { 0 }
     }
   }
 
-  reaches(@total, change)
+  spec fn denominator(self) -> Int { 1 }
 }
 
-fn reaches(count: Int, change: Int) -> Bool {
+// Whether every count that the key belongs to moved at least as far as `change`, and the same way.
+// The total alone would let any key borrow the support of a large neighbor.
+internal fn Counters.supports(self, key: [u8], change: Int) -> Bool {
+  proved require key.size == @key_size()
+  claim result == @backs(key, change)
+
+  goal = @numerator_of(change)
+  for at, byte in key {
+    for bit in 0..8 {
+      if not reaches(@side(at, bit, has_bit(byte, bit)), goal) { return false }
+    }
+  }
+
+  reaches(@rounded_total(), change)
+}
+
+fn reaches<N: Number>(count: N, change: N) -> Bool {
   if change > 0 { count >= change } else { count <= change }
 }
 
 // Whether nothing here moved as far as the threshold. The total alone can't say, since a riser and
 // a faller may cancel in it.
-pub fn Bucket.is_quiet(self, threshold: Int) -> Bool {
+internal fn Counters.is_quiet(self, threshold: Int) -> Bool {
   claim result == @stays_under(threshold)
 
-  if @total.abs() >= threshold { return false }
-  for at in 0..@ones.size {
+  if @rounded_total().abs() >= threshold { return false }
+  limit = @numerator_of(threshold)
+  for at in 0..@key_size() {
     for bit in 0..8 {
-      if max(@moved(at, bit, true), @moved(at, bit, false)) >= threshold { return false }
+      if max(@moved(at, bit, true), @moved(at, bit, false)) >= limit { return false }
     }
   }
 
@@ -138,19 +189,23 @@ pub fn Bucket.is_quiet(self, threshold: Int) -> Bool {
 
 // Whether one key accounts for all that moved here. If its neighbors take away its support, or move
 // as far as the threshold themselves, a mover may go unlisted.
-pub fn Bucket.is_explained_by(self, key: [u8], threshold: Int) -> Bool {
-  require key.size == @ones.size, threshold > 0
+internal fn Counters.is_explained_by(self, key: [u8], threshold: Int) -> Bool {
+  require threshold > 0
+  proved require key.size == @key_size()
+  claim result
+    == ((@backs(key, threshold) or @backs(key, -threshold)) and not @moves_on_both_sides(threshold))
 
   (@supports(key, threshold) or @supports(key, -threshold)) and not @is_divided(threshold)
 }
 
 // Whether both sides of some bit moved as far as the threshold, which one key can't do.
-fn Bucket.is_divided(self, threshold: Int) -> Bool {
+fn Counters.is_divided(self, threshold: Int) -> Bool {
   claim result == @moves_on_both_sides(threshold)
 
-  for at in 0..@ones.size {
+  limit = @numerator_of(threshold)
+  for at in 0..@key_size() {
     for bit in 0..8 {
-      if min(@moved(at, bit, true), @moved(at, bit, false)) >= threshold { return true }
+      if min(@moved(at, bit, true), @moved(at, bit, false)) >= limit { return true }
     }
   }
 
@@ -159,14 +214,14 @@ fn Bucket.is_divided(self, threshold: Int) -> Bool {
 
 // Reads each bit from the side that moved further, or returns none if there's a tie. That gives the
 // key of a change that outweighs all the others together. Without one, it may give any key.
-pub fn Bucket.spelled_key(self) -> List<u8>? {
+internal fn Counters.spelled_key(self) -> List<u8>? {
   claim if result is some(key) { @spells(key) }
   claim every key: List<u8> {
     if @spells(key) { result == some(key) }
   }
 
   var key = List<u8>()
-  for at in 0..@ones.size {
+  for at in 0..@key_size() {
     invariant key.size == at and every a in 0..at { @spells_byte(a, key[a]) }
     invariant every a in 0..at {
       every other: u8 {
@@ -180,8 +235,8 @@ pub fn Bucket.spelled_key(self) -> List<u8>? {
   key
 }
 
-fn Bucket.spelled_byte(self, at: Int) -> u8? {
-  require 0 <= at < @ones.size
+fn Counters.spelled_byte(self, at: Int) -> u8? {
+  proved require 0 <= at < @key_size()
   claim if result is some(byte) { @spells_byte(at, byte) }
   claim every byte: u8 {
     if @spells_byte(at, byte) { result == some(byte) }
@@ -195,19 +250,6 @@ fn Bucket.spelled_byte(self, at: Int) -> u8? {
   }
 
   byte
-}
-
-fn Bucket.moved(self, at: Int, bit: Bit, value: Bool) -> Int {
-  require 0 <= at < @ones.size
-
-  @side(at, bit, value).abs()
-}
-
-// Each bit splits the total in two sides: the keys that have it set, and those that don't.
-fn Bucket.side(self, at: Int, bit: Bit, value: Bool) -> Int {
-  require 0 <= at < @ones.size
-
-  if value { @ones[at][bit] } else { @total - @ones[at][bit] }
 }
 
 fn share(byte: u8, bit: Bit, amount: Count) -> Count {
@@ -230,13 +272,6 @@ fn is_count(n: Int) -> Bool {
 
 // Names one of a bucket's counters.
 pub type Part = total | ones(Size, Bit)
-
-pub spec fn Bucket.counter(self, part: Part) -> Int {
-  match part {
-    :total => @total
-    :ones(at, bit) => if at < @ones.size { @ones[at][bit] } else { 0 }
-  }
-}
 
 // Whether a counter includes a key's amounts, if the key is in its bucket.
 pub spec fn feeds(key: [u8], part: Part) -> Bool {
@@ -267,14 +302,18 @@ pub spec fn Bucket.can_combine(self, other: Bucket, sign: Sign) -> Bool {
 }
 
 // The part of the total that came from keys whose bit has the given value.
-pub spec fn Bucket.total_where(self, at: Size, bit: Bit, value: Bool) -> Int {
-  if value { @counter(:ones(at, bit)) } else { @total - @counter(:ones(at, bit)) }
+internal spec fn Counters.total_where(self, at: Size, bit: Bit, value: Bool) -> Int {
+  if value { @counter(:ones(at, bit)) } else { @counter(:total) - @counter(:ones(at, bit)) }
 }
 
-pub spec fn Bucket.backs(self, key: [u8], change: Int) -> Bool {
-  goes_as_far(@total, change) and every at in 0..key.size {
+internal spec fn Counters.total_reaches(self, change: Int) -> Bool {
+  goes_as_far(@counter(:total), change * @denominator())
+}
+
+internal spec fn Counters.backs(self, key: [u8], change: Int) -> Bool {
+  @total_reaches(change) and every at in 0..key.size {
     every bit in 0..8 {
-      goes_as_far(@total_where(at, bit, is_set(key[at], bit)), change)
+      goes_as_far(@total_where(at, bit, is_set(key[at], bit)), change * @denominator())
     }
   }
 }
@@ -283,30 +322,30 @@ pub spec fn goes_as_far(count: Int, change: Int) -> Bool {
   0 < change <= count or count <= change <= 0
 }
 
-pub spec fn Bucket.stays_under(self, threshold: Int) -> Bool {
-  @total.abs() < threshold and every at in 0..@ones.size {
+internal spec fn Counters.stays_under(self, threshold: Int) -> Bool {
+  @counter(:total).abs() < threshold * @denominator() and every at in 0..@key_size() {
     every bit in 0..8 {
-      @total_where(at, bit, true).abs() < threshold
-        and @total_where(at, bit, false).abs() < threshold
+      @total_where(at, bit, true).abs() < threshold * @denominator()
+        and @total_where(at, bit, false).abs() < threshold * @denominator()
     }
   }
 }
 
-pub spec fn Bucket.moves_on_both_sides(self, threshold: Int) -> Bool {
-  any at in 0..@ones.size {
+internal spec fn Counters.moves_on_both_sides(self, threshold: Int) -> Bool {
+  any at in 0..@key_size() {
     any bit in 0..8 {
-      @total_where(at, bit, true).abs() >= threshold
-        and @total_where(at, bit, false).abs() >= threshold
+      @total_where(at, bit, true).abs() >= threshold * @denominator()
+        and @total_where(at, bit, false).abs() >= threshold * @denominator()
     }
   }
 }
 
 // Whether the key is on the side that moved further, for every bit.
-pub spec fn Bucket.spells(self, key: [u8]) -> Bool {
-  key.size == @ones.size and every at in 0..key.size { @spells_byte(at, key[at]) }
+internal spec fn Counters.spells(self, key: [u8]) -> Bool {
+  key.size == @key_size() and every at in 0..key.size { @spells_byte(at, key[at]) }
 }
 
-pub spec fn Bucket.spells_byte(self, at: Size, byte: u8) -> Bool {
+internal spec fn Counters.spells_byte(self, at: Size, byte: u8) -> Bool {
   every bit in 0..8 {
     @total_where(at, bit, is_set(byte, bit)).abs()
       > @total_where(at, bit, not is_set(byte, bit)).abs()

@@ -25,7 +25,9 @@ pub fn Growth.new(numerator: Term, denominator: Term) -> Growth {
 
   common = numerator.gcd(denominator)
   prove every factor: Int {
-    if factor > 1 { numerator / common % factor != 0 or denominator / common % factor != 0 }
+    if factor > 1 {
+      numerator / common % factor != 0 or denominator / common % factor != 0
+    }
   } by {
     no_factor_is_left(numerator, denominator, factor)
   }

@@ -5,7 +5,7 @@ pub module
 must only panic explicitly
 
 import bytes { Bytes }
-import ./bucket { Bucket, Part, Sign, feeds, fits, goes_as_far }
+import ./bucket { Bucket, Counters, Part, Sign, feeds, fits, goes_as_far }
 import ./growth
 import ./hashing { column_of, hash_key }
 
@@ -176,34 +176,31 @@ fn Sketch.combined(self, other: Sketch, sign: Sign) -> Sketch fails Mismatch | O
 // Estimates any key's change, whether or not it would be reported. Its neighbors' changes blur it.
 pub fn Sketch.estimate(self, key: [u8]) -> Int fails WrongKeySize {
   claim fails == (key.size != @shape.key_size)
-  claim if succeeds { @is_estimate(key, result) }
+  claim if succeeds { @grid().is_estimate(key, result) }
 
   check_size(key, @shape)
-  @median_total(key)
+  @grid().median_total(key)
 }
 
 // Finds the keys whose counts seem to have changed by at least the threshold.
 pub fn Sketch.report(self, threshold: Threshold) -> Report {
-  claim every key: List<u8> {
-    lists(result.risers, key) == (@is_read(key, threshold) and @has_majority(key, threshold))
+  claim @grid().is_report(result, threshold)
+
+  @grid().report(threshold)
+}
+
+internal fn Sketch.grid(self) -> Grid<Bucket> { Grid { seed: @seed, shape: @shape, rows: @rows } }
+
+// Borrows rows of any kind of bucket, so that there's one set of rules for reading them.
+internal type Grid<B: Counters> { seed: u64, shape: Shape, rows: [List<B>] }
+  claim @rows.size == @shape.rows
+  claim every buckets in @rows { buckets.size == @shape.columns }
+  claim every buckets in @rows {
+    every it in buckets { it.key_size() == @shape.key_size }
   }
 
-  claim every key: List<u8> {
-    lists(result.fallers, key) == (@is_read(key, threshold) and @has_majority(key, -threshold))
-  }
-
-  claim every mover in result.risers {
-    @is_estimate(mover.key, mover.change) and mover.change >= threshold
-  }
-
-  claim every mover in result.fallers {
-    @is_estimate(mover.key, mover.change) and mover.change <= -threshold
-  }
-
-  claim is_in_order(result.risers) and is_in_order(result.fallers)
-  claim (result.risers + result.fallers).all_distinct(mover => mover.key)
-  claim result.crowded_buckets
-    == range_list(0, @shape.rows).sum(row => @crowds_in(row, @shape.columns, threshold))
+fn Grid.report(self, threshold: Threshold) -> Report {
+  claim @is_report(result, threshold)
 
   var candidates = Set<List<u8>>(), crowded_buckets = 0
   for row in 0..@shape.rows {
@@ -245,7 +242,7 @@ pub fn Sketch.report(self, threshold: Threshold) -> Report {
 
 // Returns the key that a bucket spells, if it hashes back to that bucket. A mixture of several keys
 // seldom does.
-fn Sketch.decoded_key(self, row: Size, column: Size) -> List<u8>? {
+fn Grid.decoded_key(self, row: Size, column: Size) -> List<u8>? {
   require row < @shape.rows, column < @shape.columns
   claim if result is some(key) { @decodes_to(row, column, key) }
   claim every key: List<u8> {
@@ -257,7 +254,7 @@ fn Sketch.decoded_key(self, row: Size, column: Size) -> List<u8>? {
 }
 
 // Lists the candidates for which most rows support the given change, with the largest first.
-fn Sketch.movers_among(self, candidates: Set<List<u8>>, change: Int) -> List<Mover> {
+fn Grid.movers_among(self, candidates: Set<List<u8>>, change: Int) -> List<Mover> {
   proved require change != 0
   proved require every key in candidates { key.size == @shape.key_size }
   claim every key: List<u8> {
@@ -294,7 +291,7 @@ fn Sketch.movers_among(self, candidates: Set<List<u8>>, change: Int) -> List<Mov
   movers.sorted_by(mover => (-mover.change.abs(), mover.key[..]))
 }
 
-fn Sketch.is_supported(self, key: [u8], change: Int) -> Bool {
+fn Grid.is_supported(self, key: [u8], change: Int) -> Bool {
   require key.size == @shape.key_size
   claim result == @has_majority(key, change)
 
@@ -309,11 +306,16 @@ fn Sketch.is_supported(self, key: [u8], change: Int) -> Bool {
   supporters > @shape.rows / 2
 }
 
-fn Sketch.median_total(self, key: [u8]) -> Count {
+fn Grid.median_total(self, key: [u8]) -> Count {
   claim @is_estimate(key, result)
 
   hash = hash_key(@seed, key)
-  median(List.filled_by(@shape.rows, row => @rows[row][column_of(hash, row, @shape.columns)].total))
+  median(
+    List.filled_by(
+      @shape.rows,
+      row => @rows[row][column_of(hash, row, @shape.columns)].rounded_total(),
+    )
+  )
 }
 
 // With an even number of totals, this is the number nearest to zero between the middle two.
@@ -388,6 +390,27 @@ spec fn Sketch.can_combine(self, other: Sketch, sign: Sign) -> Bool {
   }
 }
 
+// All that a report promises: which keys it lists, their changes, their order, and the crowds.
+internal spec fn Grid.is_report(self, report: Report, threshold: Int) -> Bool {
+  (every key: List<u8> {
+    lists(report.risers, key) == (@is_read(key, threshold) and @has_majority(key, threshold))
+  })
+    and (every key: List<u8> {
+      lists(report.fallers, key) == (@is_read(key, threshold) and @has_majority(key, -threshold))
+    })
+    and (every mover in report.risers {
+      @is_estimate(mover.key, mover.change) and mover.change >= threshold
+    })
+    and (every mover in report.fallers {
+      @is_estimate(mover.key, mover.change) and mover.change <= -threshold
+    })
+    and is_in_order(report.risers)
+    and is_in_order(report.fallers)
+    and (report.risers + report.fallers).all_distinct(mover => mover.key)
+    and report.crowded_buckets
+      == range_list(0, @shape.rows).sum(row => @crowds_in(row, @shape.columns, threshold))
+}
+
 internal spec fn lists(movers: [Mover], key: [u8]) -> Bool {
   any mover in movers { mover.key == key }
 }
@@ -404,43 +427,42 @@ spec fn is_in_order(movers: [Mover]) -> Bool {
 }
 
 // Whether a bucket spells a key that hashes back to it.
-spec fn Sketch.decodes_to(self, row: Int, column: Int, key: [u8]) -> Bool {
+spec fn Grid.decodes_to(self, row: Int, column: Int, key: [u8]) -> Bool {
   0 <= row < @rows.size
     and column == home(@seed, @shape, key, row)
     and @rows[row][column].spells(key)
 }
 
-internal spec fn Sketch.is_read_in(self, row: Int, key: [u8], threshold: Int) -> Bool {
+internal spec fn Grid.is_read_in(self, row: Int, key: [u8], threshold: Int) -> Bool {
   0 <= row < @rows.size
     and @decodes_to(row, home(@seed, @shape, key, row), key)
     and not @rows[row][home(@seed, @shape, key, row)].stays_under(threshold)
 }
 
-internal spec fn Sketch.is_read(self, key: [u8], threshold: Int) -> Bool {
+internal spec fn Grid.is_read(self, key: [u8], threshold: Int) -> Bool {
   any row in 0..@shape.rows { @is_read_in(row, key, threshold) }
 }
 
-internal spec fn Sketch.is_backed_in(self, row: Int, key: [u8], change: Int) -> Bool {
+internal spec fn Grid.is_backed_in(self, row: Int, key: [u8], change: Int) -> Bool {
   0 <= row < @rows.size and @rows[row][home(@seed, @shape, key, row)].backs(key, change)
 }
 
-internal spec fn Sketch.has_majority(self, key: [u8], change: Int) -> Bool {
+internal spec fn Grid.has_majority(self, key: [u8], change: Int) -> Bool {
   2 * range_list(0, @shape.rows).count(row => @is_backed_in(row, key, change)) > @shape.rows
 }
 
-// The total of a key's bucket in one row.
-internal spec fn Sketch.total_for(self, key: [u8], row: Int) -> Int {
-  if 0 <= row < @rows.size { @rows[row][home(@seed, @shape, key, row)].total } else { 0 }
+// Whether the exact total of a key's bucket in one row goes as far as a change.
+internal spec fn Grid.total_reaches(self, row: Int, key: [u8], change: Int) -> Bool {
+  0 <= row < @rows.size and @rows[row][home(@seed, @shape, key, row)].total_reaches(change)
 }
 
-internal spec fn Sketch.most_totals_reach(self, key: [u8], change: Int) -> Bool {
-  2 * range_list(0, @shape.rows).count(row => goes_as_far(@total_for(key, row), change))
-    > @shape.rows
+internal spec fn Grid.most_totals_reach(self, key: [u8], change: Int) -> Bool {
+  2 * range_list(0, @shape.rows).count(row => @total_reaches(row, key, change)) > @shape.rows
 }
 
 // An estimate goes exactly as far from zero as more than half of the key's totals do. That's their
 // median, or for an even number of rows, the number nearest to zero between the middle two.
-internal spec fn Sketch.is_estimate(self, key: [u8], estimate: Int) -> Bool {
+internal spec fn Grid.is_estimate(self, key: [u8], estimate: Int) -> Bool {
   every change: Int {
     if change != 0 {
       goes_as_far(estimate, change) == @most_totals_reach(key, change)
@@ -449,7 +471,7 @@ internal spec fn Sketch.is_estimate(self, key: [u8], estimate: Int) -> Bool {
 }
 
 // Whether a bucket moved as far as the threshold, and no one key of its own accounts for that.
-internal spec fn Sketch.is_crowded(self, row: Int, column: Int, threshold: Int) -> Bool {
+internal spec fn Grid.is_crowded(self, row: Int, column: Int, threshold: Int) -> Bool {
   if not (0 <= row < @rows.size and 0 <= column < @shape.columns) { return false }
   it = @rows[row][column]
   not it.stays_under(threshold)
@@ -459,7 +481,7 @@ internal spec fn Sketch.is_crowded(self, row: Int, column: Int, threshold: Int) 
 }
 
 // Counts the crowded buckets among the first columns of a row.
-spec fn Sketch.crowds_in(self, row: Int, columns: Int, threshold: Int) -> Int {
+spec fn Grid.crowds_in(self, row: Int, columns: Int, threshold: Int) -> Int {
   range_list(0, columns).count(column => @is_crowded(row, column, threshold))
 }
 
@@ -491,9 +513,9 @@ internal spec fn Sketch.bucket_at(self, row: Int, column: Int) -> Bucket {
 // A sketch whose counters are all zero has no key to read, and no crowded bucket.
 internal proof fn zeros_are_quiet(sketch: Sketch, threshold: Threshold) {
   require every cell: Cell { sketch.counter(cell) == 0 }
-  claim every key: List<u8> { not sketch.is_read(key, threshold) }
+  claim every key: List<u8> { not sketch.grid().is_read(key, threshold) }
   claim range_list(0, sketch.shape.rows)
-      .sum(row => sketch.crowds_in(row, sketch.shape.columns, threshold))
+      .sum(row => sketch.grid().crowds_in(row, sketch.shape.columns, threshold))
     == 0
 
   prove every row in 0..sketch.shape.rows {
@@ -510,15 +532,16 @@ internal proof fn zeros_are_quiet(sketch: Sketch, threshold: Threshold) {
 
 // One crowded bucket is enough to show in a report's count.
 internal proof fn crowd_is_counted(sketch: Sketch, row: Int, column: Int, threshold: Int) {
-  claim if sketch.is_crowded(row, column, threshold) {
-    range_list(0, sketch.shape.rows).sum(r => sketch.crowds_in(r, sketch.shape.columns, threshold))
+  claim if sketch.grid().is_crowded(row, column, threshold) {
+    range_list(0, sketch.shape.rows)
+        .sum(r => sketch.grid().crowds_in(r, sketch.shape.columns, threshold))
       > 0
   }
 
-  if sketch.is_crowded(row, column, threshold) {
+  if sketch.grid().is_crowded(row, column, threshold) {
     (rows, columns) = (range_list(0, sketch.shape.rows), sketch.shape.columns)
-    one_is_counted(columns, column, c => sketch.is_crowded(row, c, threshold))
-    sum_without(rows, row, r => sketch.crowds_in(r, columns, threshold))
+    one_is_counted(columns, column, c => sketch.grid().is_crowded(row, c, threshold))
+    sum_without(rows, row, r => sketch.grid().crowds_in(r, columns, threshold))
   }
 }
 
@@ -585,6 +608,6 @@ proof fn rank_bounds_count(sorted: [Count], rank: Int, change: Int) {
 }
 
 // A row that supports a change has a total that reaches it.
-proof fn support_moves_totals(sketch: Sketch, key: [u8], change: Int) {
-  claim if sketch.has_majority(key, change) { sketch.most_totals_reach(key, change) }
+proof fn support_moves_totals<B: Counters>(grid: Grid<B>, key: [u8], change: Int) {
+  claim if grid.has_majority(key, change) { grid.most_totals_reach(key, change) }
 }

@@ -254,7 +254,7 @@ test "a key that doesn't hash back isn't reported, even if its own bucket suppor
   sketch.rows[0][home].add("up", 500)
   sketch.rows[0][home].add("me", 500)
   sketch.rows[0][1 - home].add("up", 500)
-  expect sketch.is_supported("up", 500)
+  expect sketch.grid().is_supported("up", 500)
   expect sketch.report(100) == Report { ..empty_report, crowded_buckets: 2 }
 }
 

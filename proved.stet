@@ -1,7 +1,7 @@
 // Laws about whole periods. This file is only here for its proofs, and users can't import it.
 import bytes
 import ./movers { Cell, Count, Threshold, Report, Shape, Sketch, home, is_counted_in, lists }
-import ./bucket { Bit, fits, goes_as_far, is_set }
+import ./bucket { Bit, Counters, fits, goes_as_far, is_set }
 
 pub data Event { key: List<u8>, amount: Int }
 
@@ -142,20 +142,20 @@ pub fn find_clear_change(
   spec change = if count_of(key, net) > 0 { Int(threshold) } else { -threshold }
   prove every row in 0..shape.rows {
     if is_clear(seed, shape, net, key, row, threshold) {
-      sketch.is_read_in(row, key, threshold) and sketch.is_backed_in(row, key, change)
+      sketch.grid().is_read_in(row, key, threshold) and sketch.grid().is_backed_in(row, key, change)
     }
   } by {
     clear_row_agrees(sketch, net, key, row, threshold)
   }
 
   // Without these two steps, the search takes most of a minute.
-  prove sketch.is_read(key, threshold)
+  prove sketch.grid().is_read(key, threshold)
 
-  prove sketch.has_majority(key, change) by {
+  prove sketch.grid().has_majority(key, change) by {
     count_grows(
       range_list(0, shape.rows),
       row => is_clear(seed, shape, net, key, row, threshold),
-      row => sketch.is_backed_in(row, key, change),
+      row => sketch.grid().is_backed_in(row, key, change),
     )
   }
 
@@ -189,22 +189,22 @@ pub fn find_or_flag_change(
   spec change = if count_of(key, net) > 0 { Int(threshold) } else { -threshold }
   prove every row in 0..shape.rows {
     if report.crowded_buckets <= 0 and stands_out(seed, shape, net, key, row, threshold) {
-      sketch.is_read_in(row, key, threshold) and sketch.is_backed_in(row, key, change)
+      sketch.grid().is_read_in(row, key, threshold) and sketch.grid().is_backed_in(row, key, change)
     }
   } by {
     leader_is_backed_or_crowded(sketch, net, key, row, threshold)
     movers.crowd_is_counted(sketch, row, home(seed, shape, key, row), threshold)
   }
 
-  prove if report.crowded_buckets <= 0 { sketch.is_read(key, threshold) } by {
+  prove if report.crowded_buckets <= 0 { sketch.grid().is_read(key, threshold) } by {
     count_range(range_list(0, shape.rows), row => stands_out(seed, shape, net, key, row, threshold))
   }
 
-  prove if report.crowded_buckets <= 0 { sketch.has_majority(key, change) } by {
+  prove if report.crowded_buckets <= 0 { sketch.grid().has_majority(key, change) } by {
     count_grows(
       range_list(0, shape.rows),
       row => stands_out(seed, shape, net, key, row, threshold),
-      row => sketch.is_backed_in(row, key, change),
+      row => sketch.grid().is_backed_in(row, key, change),
     )
   }
 
@@ -289,7 +289,7 @@ pub fn spare_steady_key(
 
   sketch = difference_of(seed, shape, later, earlier)
   prove every estimate: Count {
-    if sketch.is_estimate(key, estimate) { (estimate - count_of(key, net)).abs() <= error }
+    if sketch.grid().is_estimate(key, estimate) { (estimate - count_of(key, net)).abs() <= error }
   } by {
     estimate_is_close(sketch, net, key, estimate, error)
   }
@@ -375,12 +375,9 @@ proof fn clear_row_agrees(
   require key.size == sketch.shape.key_size,
     is_clear(sketch.seed, sketch.shape, net, key, row, threshold)
   require is_sketch_of(sketch, net)
-  claim sketch.is_read_in(row, key, threshold)
-  claim sketch.is_backed_in(
-    row,
-    key,
-    if count_of(key, net) > 0 { Int(threshold) } else { -threshold },
-  )
+  claim sketch.grid().is_read_in(row, key, threshold)
+  claim sketch.grid()
+    .is_backed_in(row, key, if count_of(key, net) > 0 { Int(threshold) } else { -threshold })
 
   bucket_is_near_change(sketch, net, key, row)
 }
@@ -396,9 +393,9 @@ proof fn leader_is_backed_or_crowded(
   require stands_out(sketch.seed, sketch.shape, net, key, row, threshold)
 
   spec change = if count_of(key, net) > 0 { Int(threshold) } else { -threshold }
-  claim sketch.is_read_in(row, key, threshold)
-  claim sketch.is_backed_in(row, key, change)
-    or sketch.is_crowded(row, home(sketch.seed, sketch.shape, key, row), threshold)
+  claim sketch.grid().is_read_in(row, key, threshold)
+  claim sketch.grid().is_backed_in(row, key, change)
+    or sketch.grid().is_crowded(row, home(sketch.seed, sketch.shape, key, row), threshold)
 
   bucket_is_near_change(sketch, net, key, row)
   column = home(sketch.seed, sketch.shape, key, row)
@@ -430,7 +427,7 @@ proof fn two_movers_divide(
   require home(sketch.seed, sketch.shape, second, row) == column
   require min(count_of(first, net).abs(), count_of(second, net).abs()) >= rest + threshold
 
-  claim sketch.is_crowded(row, column, threshold)
+  claim sketch.grid().is_crowded(row, column, threshold)
 
   it = sketch.bucket_at(row, column)
   total = Cell { row, column, part: :total }
@@ -481,34 +478,35 @@ proof fn estimate_is_close(
   estimate: Count,
   error: Int,
 ) {
-  require key.size == sketch.shape.key_size, sketch.is_estimate(key, estimate)
+  require key.size == sketch.shape.key_size, sketch.grid().is_estimate(key, estimate)
   require is_mostly_within(sketch.seed, sketch.shape, net, key, error)
   require is_sketch_of(sketch, net)
   claim (estimate - count_of(key, net)).abs() <= error
 
   prove every row in 0..sketch.shape.rows {
-    (sketch.total_for(key, row) - count_of(key, net)).abs()
-      <= noise(sketch.seed, sketch.shape, net, key, row)
+    (
+      sketch.bucket_at(row, home(sketch.seed, sketch.shape, key, row)).total - count_of(key, net)
+    ).abs() <= noise(sketch.seed, sketch.shape, net, key, row)
   } by {
     noise_splits(sketch.seed, sketch.shape, net, key, row, 0, 0)
   }
 
   // The estimate goes at least as far from zero as the true change less the error.
   further = if count_of(key, net) > 0 { max(estimate, 0) + 1 } else { min(estimate, 0) - 1 }
-  prove not sketch.most_totals_reach(key, further)
+  prove not sketch.grid().most_totals_reach(key, further)
   counts_overlap(
     range_list(0, sketch.shape.rows),
     row => is_within(sketch.seed, sketch.shape, net, key, row, error),
-    row => not goes_as_far(sketch.total_for(key, row), further),
+    row => not sketch.grid().total_reaches(row, key, further),
   )
 
   // It goes no further than the true change plus the error.
   if estimate != 0 {
-    prove sketch.most_totals_reach(key, estimate)
+    prove sketch.grid().most_totals_reach(key, estimate)
     counts_overlap(
       range_list(0, sketch.shape.rows),
       row => is_within(sketch.seed, sketch.shape, net, key, row, error),
-      row => goes_as_far(sketch.total_for(key, row), estimate),
+      row => sketch.grid().total_reaches(row, key, estimate),
     )
   }
 }
