@@ -110,6 +110,7 @@ internal trait Counters {
 
   key_size(self) -> Size uses nothing
   numerator_of(self, whole: Int) -> Self.Numerator uses nothing
+  total_numerator(self) -> Self.Numerator uses nothing
 
   // Each bit splits the total in two sides: the keys that have it set, and those that don't.
   side(self, at: Int, bit: Bit, value: Bool) -> Self.Numerator uses nothing
@@ -133,6 +134,7 @@ internal trait Counters {
 pub Bucket is Counters {
   fn key_size(self) -> Size { @ones.size }
   fn numerator_of(self, whole: Int) -> Int { whole }
+  fn total_numerator(self) -> Int { @total }
   fn rounded_total(self) -> Count { @total }
 
   fn side(self, at: Int, bit: Bit, value: Bool) -> Int {
@@ -164,7 +166,7 @@ internal fn Counters.supports(self, key: [u8], change: Int) -> Bool {
     }
   }
 
-  reaches(@rounded_total(), change)
+  reaches(@total_numerator(), goal)
 }
 
 fn reaches<N: Number>(count: N, change: N) -> Bool {

@@ -51,6 +51,7 @@ fn change_of(count: Count, baseline: Count, growth: Growth) -> Numerator? {
 pub FractionBucket is Counters {
   fn key_size(self) -> Size { @ones.size }
   fn numerator_of(self, whole: Int) -> i128 { i128(whole) * @scale }
+  fn total_numerator(self) -> i128 { @total }
   fn rounded_total(self) -> Count { Count(@total / @scale) }
 
   fn side(self, at: Int, bit: Bit, value: Bool) -> i128 {

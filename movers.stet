@@ -6,6 +6,7 @@ must only panic explicitly
 
 import bytes { Bytes }
 import ./bucket { Bucket, Counters, Part, Sign, feeds, fits, goes_as_far }
+import ./fraction_bucket { FractionBucket, can_compare, scaled_change }
 import ./growth
 import ./hashing { column_of, hash_key }
 
@@ -33,6 +34,14 @@ pub type Sketch { pub readonly seed: u64, pub readonly shape: Shape, rows: List<
 
 // A period can outlast a process, or be counted on several machines. The bytes include the seed.
 pub Sketch is Bytes
+
+// The changes between a period and a baseline that's scaled by a growth, as exact fractions.
+pub type Comparison { seed: u64, shape: Shape, rows: List<List<FractionBucket>> }
+  claim @rows.size == @shape.rows
+  claim every buckets in @rows { buckets.size == @shape.columns }
+  claim every buckets in @rows {
+    every it in buckets { it.key_size() == @shape.key_size }
+  }
 
 // The change is an estimate. It's positive for a riser, and negative for a faller.
 pub data Mover { key: List<u8>, change: Count }
@@ -164,13 +173,42 @@ fn Sketch.combined(self, other: Sketch, sign: Sign) -> Sketch fails Mismatch | O
     }
   }
 
-  if other.seed != @seed { fail Mismatch.different_seeds }
-  if other.shape != @shape { fail Mismatch.different_shapes }
+  @check_match(other)
   rows = List.filled_by(@shape.rows, row => List.filled_by(@shape.columns, column => {
     @rows[row][column].combined(other.rows[row][column], sign) else fail Overflow {}
   }))
 
   Sketch { seed: @seed, shape: @shape, rows }
+}
+
+fn Sketch.check_match(self, other: Sketch) fails Mismatch {
+  if other.seed != @seed { fail Mismatch.different_seeds }
+  if other.shape != @shape { fail Mismatch.different_shapes }
+}
+
+// Compares periods of different volume. A key's change is its count here, less the growth times its
+// count in the baseline.
+pub fn Sketch.compare(self, baseline: Sketch, growth: Growth) -> Comparison
+    fails Mismatch | Overflow {
+  claim if @seed != baseline.seed {
+    fails Mismatch.different_seeds
+  } else if @shape != baseline.shape {
+    fails Mismatch.different_shapes
+  } else if @can_compare_with(baseline, growth) {
+    succeeds
+  } else {
+    fails Overflow
+  }
+
+  claim if succeeds { result.grid().holds_changes(self, baseline, growth) }
+
+  @check_match(baseline)
+  rows = List.filled_by(@shape.rows, row => List.filled_by(@shape.columns, column => {
+    FractionBucket.between(@rows[row][column], baseline.rows[row][column], growth)
+      else fail Overflow {}
+  }))
+
+  Comparison { seed: @seed, shape: @shape, rows }
 }
 
 // Estimates any key's change, whether or not it would be reported. Its neighbors' changes blur it.
@@ -187,6 +225,27 @@ pub fn Sketch.report(self, threshold: Threshold) -> Report {
   claim @grid().is_report(result, threshold)
 
   @grid().report(threshold)
+}
+
+// Estimates any key's change, rounded toward zero.
+pub fn Comparison.estimate(self, key: [u8]) -> Int fails WrongKeySize {
+  claim fails == (key.size != @shape.key_size)
+  claim if succeeds { @grid().is_estimate(key, result) }
+
+  check_size(key, @shape)
+  @grid().median_total(key)
+}
+
+// Finds the keys that seem to have moved against the trend by at least the threshold, in the
+// period's units. Only the changes that it shows are rounded, toward zero.
+pub fn Comparison.report(self, threshold: Threshold) -> Report {
+  claim @grid().is_report(result, threshold)
+
+  @grid().report(threshold)
+}
+
+internal fn Comparison.grid(self) -> Grid<FractionBucket> {
+  Grid { seed: @seed, shape: @shape, rows: @rows }
 }
 
 internal fn Sketch.grid(self) -> Grid<Bucket> { Grid { seed: @seed, shape: @shape, rows: @rows } }
@@ -386,6 +445,32 @@ spec fn Sketch.can_combine(self, other: Sketch, sign: Sign) -> Bool {
   @shape == other.shape and every row in 0..@shape.rows {
     every column in 0..@shape.columns {
       @rows[row][column].can_combine(other.rows[row][column], sign)
+    }
+  }
+}
+
+spec fn Sketch.can_compare_with(self, baseline: Sketch, growth: Growth) -> Bool {
+  @shape == baseline.shape and every row in 0..@shape.rows {
+    every column in 0..@shape.columns {
+      can_compare(@rows[row][column], baseline.rows[row][column], growth)
+    }
+  }
+}
+
+// Whether each counter is exactly the period's, less the growth times the baseline's.
+internal spec fn Grid.holds_changes(
+  self,
+  period: Sketch,
+  baseline: Sketch,
+  growth: Growth,
+) -> Bool {
+  @seed == period.seed and @shape == period.shape and every row in 0..@shape.rows {
+    every column in 0..@shape.columns {
+      it = @rows[row][column]
+      it.denominator() == growth.denominator and every part: Part {
+        cell = Cell { row, column, part }
+        it.counter(part) == scaled_change(period.counter(cell), baseline.counter(cell), growth)
+      }
     }
   }
 }
