@@ -1,6 +1,6 @@
 // How much a period's volume grew since a baseline, as an exact fraction.
 
-import ./bucket { max_count }
+import ./bucket { Count, max_count }
 
 // The top or the bottom of a growth. Its product with a count is under 2^124, so it fits an i128.
 pub type Term = Int where 1 <= it <= max_count
@@ -33,6 +33,125 @@ pub fn Growth.new(numerator: Term, denominator: Term) -> Growth {
   }
 
   Growth { numerator: numerator / common, denominator: denominator / common }
+}
+
+// A bucket's total in the period, over its total in the baseline.
+pub data Ratio { numerator: Count, denominator: Term }
+
+// Returns the median, or the lower of the middle two, unless there's none or it isn't above zero.
+pub fn median_growth(ratios: [Ratio]) -> Growth? {
+  claim (result is not none) == is_mostly_positive(ratios)
+  claim if result is some(growth) { is_median(ratios, growth.numerator, growth.denominator) }
+
+  if ratios.is_empty() { return none }
+  var sorted = copy ratios
+  proof ratios_are_ordered(ratios)
+  sorted.sort_with(is_less)
+  middle = sorted[(sorted.size - 1) / 2]
+  proof middle_is_median(sorted, ratios)
+  proof median_has_the_sign_of_most(ratios, middle)
+  growth = Growth.new(try Term.of(middle.numerator), middle.denominator)
+  proof equal_fraction_is_median(ratios, middle, growth.numerator, growth.denominator)
+  growth
+}
+
+fn is_less(a: Ratio, b: Ratio) -> Bool {
+  i128(a.numerator) * b.denominator < i128(b.numerator) * a.denominator
+}
+
+// The claims are written in terms of these definitions.
+
+// It's negative if the ratio is under the fraction, zero if they're equal, and otherwise positive.
+pub spec fn Ratio.excess(self, numerator: Int, denominator: Int) -> Int {
+  @numerator * denominator - numerator * @denominator
+}
+
+// Fewer than half of the ratios are under the fraction, and no more than half are over it.
+pub spec fn is_median(ratios: [Ratio], numerator: Int, denominator: Int) -> Bool {
+  2 * ratios.count(it => it.excess(numerator, denominator) < 0) < ratios.size
+    and 2 * ratios.count(it => it.excess(numerator, denominator) > 0) <= ratios.size
+}
+
+// Whether there's a median, and it's above zero.
+pub spec fn is_mostly_positive(ratios: [Ratio]) -> Bool {
+  2 * ratios.count(it => it.numerator > 0) > ratios.size
+}
+
+// If a ratio is under one fraction, it's under any that's as large, and likewise if it's over.
+proof fn order_carries(it: Ratio, top: Int, bottom: Int, other_top: Int, other_bottom: Int) {
+  require bottom > 0, other_bottom > 0
+  claim if top * other_bottom <= other_top * bottom and it.excess(top, bottom) < 0 {
+    it.excess(other_top, other_bottom) < 0
+  }
+
+  claim if top * other_bottom >= other_top * bottom and it.excess(top, bottom) > 0 {
+    it.excess(other_top, other_bottom) > 0
+  }
+
+  prove it.excess(other_top, other_bottom) * bottom
+    == it.excess(top, bottom) * other_bottom
+      + (top * other_bottom - other_top * bottom) * it.denominator
+
+  scaling_keeps_order(it.excess(other_top, other_bottom), 0, bottom)
+  scaling_keeps_order(it.excess(top, bottom), 0, other_bottom)
+  scaling_keeps_order(top * other_bottom - other_top * bottom, 0, it.denominator)
+}
+
+proof fn ratios_are_ordered(ratios: [Ratio]) {
+  claim is_strict_weak_order(ratios, is_less)
+
+  prove every a in ratios {
+    every b in ratios {
+      every c in ratios { not is_less(a, c) or is_less(a, b) or is_less(b, c) }
+    }
+  } by {
+    order_carries(a, c.numerator, c.denominator, b.numerator, b.denominator)
+  }
+}
+
+// The ratios that are under the middle one all come before it, and those over it come after.
+proof fn middle_is_median(sorted: [Ratio], ratios: [Ratio]) {
+  require sorted.size > 0, sorted.sorted(is_less), is_permutation(sorted, ratios)
+
+  spec at = (sorted.size - 1) / 2
+  spec top = sorted[at].numerator
+  spec bottom = sorted[at].denominator
+  claim is_median(ratios, top, bottom)
+
+  prove every it in sorted[at..] { not (it.excess(top, bottom) < 0) }
+  prove every it in sorted[..at + 1] { not (it.excess(top, bottom) > 0) }
+  count_join(sorted[..at], sorted[at..], it => it.excess(top, bottom) < 0)
+  count_join(sorted[..at + 1], sorted[at + 1..], it => it.excess(top, bottom) > 0)
+  prove is_median(sorted, top, bottom)
+}
+
+proof fn median_has_the_sign_of_most(ratios: [Ratio], median: Ratio) {
+  require is_median(ratios, median.numerator, median.denominator)
+  claim (median.numerator > 0) == is_mostly_positive(ratios)
+
+  (top, bottom) = (median.numerator, median.denominator)
+  if top > 0 {
+    prove every it in ratios { it.numerator > 0 or it.excess(top, bottom) < 0 }
+    prove ratios.count(it => it.numerator > 0) + ratios.count(it => it.excess(top, bottom) < 0)
+      >= ratios.size
+  } else {
+    prove every it in ratios { it.numerator <= 0 or it.excess(top, bottom) > 0 }
+    prove ratios.count(it => it.numerator > 0) <= ratios.count(it => it.excess(top, bottom) > 0)
+  }
+}
+
+proof fn equal_fraction_is_median(ratios: [Ratio], median: Ratio, top: Int, bottom: Int) {
+  require is_median(ratios, median.numerator, median.denominator)
+  require bottom > 0, median.excess(top, bottom) == 0
+  claim is_median(ratios, top, bottom)
+
+  prove every it in ratios {
+    (it.excess(top, bottom) < 0) == (it.excess(median.numerator, median.denominator) < 0)
+      and (it.excess(top, bottom) > 0) == (it.excess(median.numerator, median.denominator) > 0)
+  } by {
+    order_carries(it, top, bottom, median.numerator, median.denominator)
+    order_carries(it, median.numerator, median.denominator, top, bottom)
+  }
 }
 
 // A factor that was left would make a common divisor that's greater than the greatest.

@@ -1,7 +1,9 @@
 // Checks comparisons against a slow model, which works from the keys' counts and keeps no counters.
 // It shares only the hash with the real code.
 import random
-import ./movers { Growth, GrowthTerm, Mover, Overflow, Report, Shape, Sketch, max_count }
+import ./movers {
+  Growth, GrowthTerm, Mover, NoMeasurableGrowth, Overflow, Report, Shape, Sketch, max_count,
+}
 import ./hashing { column_of, hash_key }
 
 // The keys are the bytes from 0 to 7, and each list has a count for every one.
@@ -32,6 +34,17 @@ fn World.buckets(self) -> List<List<Int>> {
 fn World.neighbors(self, key: Int) -> List<List<Int>> {
   List.filled_by(@shape.rows, row => @keys_in(row, @column(key, row)))
 }
+
+// Returns the smallest ratio that at least half of the measured buckets don't exceed.
+fn World.median_ratio(self) -> (Int, Int)? {
+  ratios = @buckets()
+    .map(keys => (keys.sum(key => @period[key]), keys.sum(key => @baseline[key])))
+    .filter(ratio => ratio.1 > 0)
+  upper = ratios.filter(ratio => 2 * ratios.count(other => is_at_most(other, ratio)) >= ratios.size)
+  copy upper.first_where(ratio => upper.all(other => is_at_most(ratio, other)))
+}
+
+fn is_at_most(a: (Int, Int), b: (Int, Int)) -> Bool { i128(a.0) * b.1 <= i128(b.0) * a.1 }
 
 // Each key's change, in units of 1 / `one`.
 data Model { world: World, one: i128, changes: List<i128> }
@@ -143,6 +156,17 @@ test "a comparison agrees with the model" {
   near = max(model.estimate(rng.below(8)).abs(), 1)
   for threshold in [1, 2, Int.max_value(), near, near + 1] {
     expect comparison.report(threshold) == model.report(threshold)
+  }
+}
+
+test "a measured growth agrees with the model" {
+  var rng = random.new(u64(each(0..200)))
+  world = random_world(edit rng, each(5, max_count / 8))
+  (period, baseline) = (world.sketch_of(world.period), world.sketch_of(world.baseline))
+  if world.median_ratio() is some((now, then)) and now > 0 {
+    expect period.measure_growth(baseline) == Growth.new(now, then)
+  } else {
+    expect period.measure_growth(baseline) fails NoMeasurableGrowth {}
   }
 }
 

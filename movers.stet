@@ -7,7 +7,7 @@ must only panic explicitly
 import bytes { Bytes }
 import ./bucket { Bucket, Counters, Part, Sign, feeds, fits, goes_as_far }
 import ./fraction_bucket { FractionBucket, can_compare, scaled_change }
-import ./growth
+import ./growth { Ratio, is_median, is_mostly_positive, median_growth }
 import ./hashing { column_of, hash_key }
 
 pub type Count = bucket.Count
@@ -75,6 +75,13 @@ Mismatch is Shown {
       :different_shapes => "sketches with different shapes can't be combined"
     }
   }
+}
+
+// No bucket's total is above zero in the baseline, or the median growth isn't above zero.
+pub data NoMeasurableGrowth {}
+
+NoMeasurableGrowth is Shown {
+  fn text(self) -> Text { "no growth can be measured" }
 }
 
 // Returns an empty sketch. Sketches that will be combined need the same seed and shape.
@@ -209,6 +216,40 @@ pub fn Sketch.compare(self, baseline: Sketch, growth: Growth) -> Comparison
   }))
 
   Comparison { seed: @seed, shape: @shape, rows }
+}
+
+// Measures the growth since a baseline, as the median of the buckets' own. One flooding key would
+// distort the ratio of the whole volumes, but it moves only one bucket in each row.
+pub fn Sketch.measure_growth(self, baseline: Sketch) -> Growth fails Mismatch | NoMeasurableGrowth {
+  claim if @seed != baseline.seed {
+    fails Mismatch.different_seeds
+  } else if @shape != baseline.shape {
+    fails Mismatch.different_shapes
+  } else if is_mostly_positive(@ratios_to(baseline)) {
+    succeeds
+  } else {
+    fails NoMeasurableGrowth
+  }
+
+  claim if succeeds {
+    is_median(@ratios_to(baseline), result.numerator, result.denominator)
+  }
+
+  @check_match(baseline)
+  var ratios = List<Ratio>()
+  for row in 0..@shape.rows {
+    invariant ratios == range_list(0, row).flat_map(r => @ratios_in(baseline, r, @shape.columns))
+
+    spec earlier = ratios
+    for column in 0..@shape.columns {
+      invariant ratios == earlier + @ratios_in(baseline, row, column)
+
+      denominator = GrowthTerm.of(baseline.rows[row][column].total) else continue
+      ratios.push(Ratio { numerator: @rows[row][column].total, denominator })
+    }
+  }
+
+  median_growth(ratios) else fail NoMeasurableGrowth {}
 }
 
 // Estimates any key's change, whether or not it would be reported. Its neighbors' changes blur it.
@@ -455,6 +496,23 @@ spec fn Sketch.can_compare_with(self, baseline: Sketch, growth: Growth) -> Bool 
       can_compare(@rows[row][column], baseline.rows[row][column], growth)
     }
   }
+}
+
+// The growth of every bucket, in all rows, whose total in the baseline is above zero.
+internal spec fn Sketch.ratios_to(self, baseline: Sketch) -> [Ratio] {
+  range_list(0, @shape.rows).flat_map(row => @ratios_in(baseline, row, @shape.columns))
+}
+
+// The same, among the first columns of a row.
+spec fn Sketch.ratios_in(self, baseline: Sketch, row: Int, columns: Int) -> [Ratio] {
+  range_list(0, columns).flat_map(column => {
+    (now, then) = (@total_at(row, column), baseline.total_at(row, column))
+    if then > 0 { [Ratio { numerator: now, denominator: then }] } else { [] }
+  })
+}
+
+spec fn Sketch.total_at(self, row: Int, column: Int) -> Count {
+  if 0 <= row < @rows.size and 0 <= column < @rows[row].size { @rows[row][column].total } else { 0 }
 }
 
 // Whether each counter is exactly the period's, less the growth times the baseline's.

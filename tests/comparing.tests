@@ -1,9 +1,13 @@
 // Compares periods of different volume, as a caller would.
-import movers { Growth, Mismatch, Mover, Overflow, Report, Shape, Sketch, WrongKeySize }
+import movers {
+  Growth, Mismatch, Mover, NoMeasurableGrowth, Overflow, Report, Shape, Sketch, WrongKeySize,
+}
 
 const a = 1
 const b = 2
 const c = 3
+const d = 4
+const e = 5
 const usual = Shape { key_size: 4 }
 const single_bucket = Shape { key_size: 4, rows: 1, columns: 1 }
 const quiet = Report { risers: [], fallers: [], crowded_buckets: 0 }
@@ -16,6 +20,72 @@ fn sketch_of(counts: [(Int, Int)], shape: Shape = usual) -> Sketch {
   var sketch = Sketch.new(1, shape)
   for (n, count) in counts { sketch.add(key_of(n), count) }
   sketch
+}
+
+test "keys that all grew alike report nothing" {
+  baseline = sketch_of([(a, 1_000_000), (b, 700), (c, 5000), (d, 200)])
+  period = sketch_of([(a, 1_300_000), (b, 910), (c, 6500), (d, 260)])
+  growth = period.measure_growth(baseline)
+  expect (growth.numerator, growth.denominator) == (13, 10)
+  comparison = period.compare(baseline, growth)
+  expect comparison.report(1) == quiet
+  expect comparison.estimate(key_of(a)) == 0
+}
+
+test "a flood doesn't change the growth, and a key that stood still is a faller" {
+  baseline = sketch_of([(a, 1_000_000), (b, 700), (c, 5000), (d, 200)])
+  period = sketch_of([(a, 1_300_000), (b, 700), (c, 6500), (d, 260), (e, 50_000_000)])
+  growth = period.measure_growth(baseline)
+  expect growth == Growth.new(13, 10)
+  expect period.compare(baseline, growth).report(100)
+    == Report { ..quiet, risers: [mover(e, 50_000_000)], fallers: [mover(b, -210)] }
+}
+
+test "the growth is the lower of the middle two" {
+  baseline = sketch_of([(a, 100), (b, 100), (c, 100), (d, 100)])
+  period = sketch_of([(a, 100), (b, 200), (c, 300), (d, 400)])
+  growth = period.measure_growth(baseline)
+  expect growth == Growth.new(2, 1)
+  expect period.compare(baseline, growth).report(100)
+    == Report { ..quiet, risers: [mover(d, 200), mover(c, 100)], fallers: [mover(a, -100)] }
+}
+
+test "no growth can be measured without a bucket above zero, or a median above zero" {
+  (now, then) = each((5, 0), (0, 5), (0, 0), (-5, 5), (-5, -5))
+  expect sketch_of([(a, now)]).measure_growth(sketch_of([(a, then)])) fails NoMeasurableGrowth {}
+}
+
+expect "{NoMeasurableGrowth {}}" == "no growth can be measured"
+
+test "buckets that fell to zero or below count toward the median" {
+  baseline = sketch_of([(a, 100), (b, 100), (c, 100)])
+  period = sketch_of([(a, each(0, -500)), (b, 200), (c, 300)])
+  expect period.measure_growth(baseline) == Growth.new(2, 1)
+  expect sketch_of([(c, 300)]).measure_growth(baseline) fails NoMeasurableGrowth {}
+}
+
+// As floats, these three growths are all 1.
+test "growths that are very close are told apart" {
+  n = movers.max_count - 3
+  (first, second, third) = each((1, 2, 3), (2, 3, 1), (3, 1, 2))
+  period = sketch_of([(a, n + first), (b, n + second), (c, n + third)])
+  expect period.measure_growth(sketch_of([(a, n), (b, n), (c, n)])) == Growth.new(n + 2, n)
+}
+
+test "30 new keys are found exactly among 100,000 that grew" {
+  set_time_limit(120s)
+  var baseline = sketch_of([]), period = sketch_of([])
+  for n in 1..=100_000 {
+    baseline.add(key_of(n), 10 * (200_000 / n))
+    period.add(key_of(n), 13 * (200_000 / n))
+  }
+
+  arrivals = List.filled_by(30, i => mover(100_001 + i, 2100 + 100 * i))
+  for it in arrivals { period.add(it.key, it.change) }
+  growth = period.measure_growth(baseline)
+  expect growth == Growth.new(13, 10)
+  expect period.compare(baseline, growth).report(1000)
+    == Report { risers: arrivals.reversed(), fallers: [], crowded_buckets: 3 }
 }
 
 // The changes are 99 1/3, 99 2/3 and -100 1/3.
@@ -33,6 +103,7 @@ test "only a change that's too large is an overflow, and not a large number alon
   baseline = sketch_of([(a, 3_000_000_000_000_000_001)])
   period = sketch_of([(a, 4_000_000_000_000_000_000), (b, 7)])
   growth = Growth.new(4_000_000_000_000_000_000, 3_000_000_000_000_000_001)
+  expect period.measure_growth(baseline) == growth
   expect period.compare(baseline, growth).report(7) == Report { ..quiet, risers: [mover(b, 7)] }
   expect period.compare(baseline, Growth.new(2, 1)).report(7)
     == Report { ..quiet, risers: [mover(b, 7)], fallers: [mover(a, -2_000_000_000_000_000_002)] }
@@ -55,7 +126,7 @@ test "a key of another size has no estimate" {
   expect comparison.estimate("abc") fails WrongKeySize { expected: 4, found: 3 }
 }
 
-// Comparing with this would overflow.
+// Comparing with this would overflow, and no growth could be measured from it.
 fn hopeless_baseline(seed: u64, shape: Shape) -> Sketch {
   var baseline = Sketch.new(seed, shape)
   baseline.add(key_of(a), -movers.max_count)
@@ -63,11 +134,15 @@ fn hopeless_baseline(seed: u64, shape: Shape) -> Sketch {
 }
 
 test "different seeds are refused before any other failure" {
-  baseline = hopeless_baseline(2, each(usual, single_bucket))
+  baseline =
+    each(Sketch.new(2, usual), hopeless_baseline(2, usual), hopeless_baseline(2, single_bucket))
+
   expect sketch_of([(a, 5)]).compare(baseline, Growth.new(2, 1)) fails Mismatch.different_seeds
+  expect sketch_of([(a, 5)]).measure_growth(baseline) fails Mismatch.different_seeds
 }
 
 test "different shapes are refused next" {
   baseline = hopeless_baseline(1, each(single_bucket, Shape { ..usual, rows: 4 }))
   expect sketch_of([(a, 5)]).compare(baseline, Growth.new(2, 1)) fails Mismatch.different_shapes
+  expect sketch_of([(a, 5)]).measure_growth(baseline) fails Mismatch.different_shapes
 }
