@@ -154,6 +154,35 @@ proof fn equal_fraction_is_median(ratios: [Ratio], median: Ratio, top: Int, bott
   }
 }
 
+// If most of the ratios equal a positive fraction, nothing else is their median.
+pub proof fn majority_is_median(ratios: [Ratio], top: Int, bottom: Int) {
+  require top > 0, bottom > 0, 2 * ratios.count(it => it.excess(top, bottom) == 0) > ratios.size
+  claim is_mostly_positive(ratios) by {
+    prove every it in ratios { it.excess(top, bottom) != 0 or it.numerator > 0 }
+    prove ratios.count(it => it.excess(top, bottom) == 0) <= ratios.count(it => it.numerator > 0)
+  }
+
+  claim every growth: Growth {
+    if is_median(ratios, growth.numerator, growth.denominator) {
+      growth.numerator * bottom == top * growth.denominator
+    }
+  } by {
+    (n, d) = (growth.numerator, growth.denominator)
+    counts_overlap(ratios, it => it.excess(top, bottom) == 0, it => not (it.excess(n, d) < 0))
+    counts_overlap(ratios, it => it.excess(top, bottom) == 0, it => not (it.excess(n, d) > 0))
+    prove every it in ratios {
+      if it.excess(top, bottom) == 0 {
+        (it.excess(n, d) < 0) == (top * d < n * bottom)
+          and (it.excess(n, d) > 0) == (top * d > n * bottom)
+      }
+    } by {
+      prove it.excess(n, d) * bottom == (top * d - n * bottom) * it.denominator
+      scaling_keeps_order(it.excess(n, d), 0, bottom)
+      scaling_keeps_order(top * d - n * bottom, 0, it.denominator)
+    }
+  }
+}
+
 // A factor that was left would make a common divisor that's greater than the greatest.
 proof fn no_factor_is_left(a: Term, b: Term, factor: Int) {
   require factor > 1

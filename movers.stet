@@ -673,6 +673,59 @@ internal proof fn zeros_are_quiet(sketch: Sketch, threshold: Threshold) {
   }
 }
 
+// Counters that are all in proportion can be compared, since every change is zero.
+internal proof fn proportional_counters_compare(period: Sketch, baseline: Sketch, growth: Growth) {
+  require period.shape == baseline.shape
+  require every cell: Cell {
+    scaled_change(period.counter(cell), baseline.counter(cell), growth) == 0
+  }
+
+  claim period.can_compare_with(baseline, growth)
+
+  prove every row in 0..period.shape.rows {
+    every column in 0..period.shape.columns {
+      can_compare(period.rows[row][column], baseline.rows[row][column], growth)
+    }
+  } by {
+    total = Cell { row, column, part: :total }
+    prove scaled_change(period.counter(total), baseline.counter(total), growth) == 0
+    (now, then) = (period.rows[row][column], baseline.rows[row][column])
+    prove every at in 0..period.shape.key_size {
+      every bit in 0..8 {
+        scaled_change(now.ones[at][bit], then.ones[at][bit], growth) == 0
+      }
+    } by {
+      ones = Cell { row, column, part: :ones(at, bit) }
+      prove scaled_change(period.counter(ones), baseline.counter(ones), growth) == 0
+    }
+  }
+}
+
+// Their comparison has no key to read, and no crowded bucket.
+internal proof fn no_changes_are_quiet(
+  grid: Grid<FractionBucket>,
+  period: Sketch,
+  baseline: Sketch,
+  growth: Growth,
+  threshold: Threshold,
+) {
+  require grid.holds_changes(period, baseline, growth)
+  require every cell: Cell {
+    scaled_change(period.counter(cell), baseline.counter(cell), growth) == 0
+  }
+
+  claim every key: List<u8> { not grid.is_read(key, threshold) }
+  claim range_list(0, grid.shape.rows)
+      .sum(row => grid.crowds_in(row, grid.shape.columns, threshold))
+    == 0
+
+  prove every row in 0..grid.shape.rows {
+    every column in 0..grid.shape.columns { grid.rows[row][column].stays_under(threshold) }
+  } by {
+    prove every part: Part { grid.rows[row][column].counter(part) == 0 }
+  }
+}
+
 // One crowded bucket is enough to show in a report's count.
 internal proof fn crowd_is_counted(sketch: Sketch, row: Int, column: Int, threshold: Int) {
   claim if sketch.grid().is_crowded(row, column, threshold) {

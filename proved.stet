@@ -1,6 +1,9 @@
 // Laws about whole periods. This file is only here for its proofs, and users can't import it.
 import bytes
-import ./movers { Cell, Count, Threshold, Report, Shape, Sketch, home, is_counted_in, lists }
+import ./movers {
+  Cell, Count, Growth, Threshold, Report, Shape, Sketch, home, is_counted_in, lists,
+}
+import ./growth { Ratio }
 import ./bucket { Bit, Counters, fits, goes_as_far, is_set }
 
 pub data Event { key: List<u8>, amount: Int }
@@ -297,6 +300,53 @@ pub fn spare_steady_key(
   sketch.report(threshold)
 }
 
+// Whether every key's count is its baseline count times the growth.
+spec fn is_in_proportion(period: [Event], baseline: [Event], growth: Growth) -> Bool {
+  every key: List<u8> {
+    count_of(key, period) * growth.denominator == count_of(key, baseline) * growth.numerator
+  }
+}
+
+// Keys that all grew alike report nothing, and aren't refused however large the growth's terms are.
+pub fn compare_proportional(
+  seed: u64,
+  shape: Shape,
+  period: [Event],
+  baseline: [Event],
+  growth: Growth,
+  threshold: Threshold,
+) -> Report {
+  proved require is_in_proportion(period, baseline, growth)
+  claim if is_ordinary(shape, period) and is_ordinary(shape, baseline) { succeeds }
+  claim if succeeds {
+    result.risers.is_empty() and result.fallers.is_empty() and result.crowded_buckets == 0
+  }
+
+  (now, then) = (sketch_of(seed, shape, period), sketch_of(seed, shape, baseline))
+  prove every cell: Cell {
+    now.counter(cell) * growth.denominator == then.counter(cell) * growth.numerator
+  } by {
+    totals_keep_proportion(seed, shape, cell, period, baseline, growth)
+  }
+
+  proof movers.proportional_counters_compare(now, then, growth)
+  comparison = now.compare(then, growth)
+  proof movers.no_changes_are_quiet(comparison.grid(), now, then, growth, threshold)
+  comparison.report(threshold)
+}
+
+// A growth that more than half of the measured buckets share is the one that's measured.
+pub fn measure_common_growth(period: Sketch, baseline: Sketch, top: Int, bottom: Int) -> Growth {
+  spec ratios = period.ratios_to(baseline)
+
+  proved require period.seed == baseline.seed, period.shape == baseline.shape, top > 0, bottom > 0
+  proved require 2 * ratios.count(it => it.excess(top, bottom) == 0) > ratios.size
+  claim succeeds and result.numerator * bottom == top * result.denominator
+
+  proof growth.majority_is_median(ratios, top, bottom)
+  period.measure_growth(baseline)
+}
+
 // Saving a sketch loses nothing.
 pub proof fn saved_sketch_reads_back(sketch: Sketch) {
   claim bytes.try_decode<Sketch>(bytes.encode(sketch)) == sketch
@@ -572,6 +622,28 @@ proof fn totals_follow_counts(
       without(key, earlier),
       without(key, net),
     )
+  }
+}
+
+// Counters are in the same proportion as the keys' counts, by the same induction.
+proof fn totals_keep_proportion(
+  seed: u64,
+  shape: Shape,
+  cell: Cell,
+  period: [Event],
+  baseline: [Event],
+  growth: Growth,
+) {
+  require is_in_proportion(period, baseline, growth)
+  claim total_in(seed, shape, cell, period) * growth.denominator
+    == total_in(seed, shape, cell, baseline) * growth.numerator
+  decreases period.size + baseline.size
+
+  if period.size + baseline.size > 0 {
+    key = if period.size > 0 { period[0].key } else { baseline[0].key }
+    removing_a_key(seed, shape, cell, key, period)
+    removing_a_key(seed, shape, cell, key, baseline)
+    totals_keep_proportion(seed, shape, cell, without(key, period), without(key, baseline), growth)
   }
 }
 
