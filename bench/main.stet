@@ -1,5 +1,6 @@
-// Times each call, and shows how many planted changes are found as the sketch gets wider.
-import movers { Dimension, Shape, Sketch }
+// Times each call, and shows how many planted changes are found as the sketch gets wider, and
+// in a period that grew.
+import movers { Dimension, Report, Shape, Sketch }
 import random
 
 const keys = 1_000_000
@@ -28,20 +29,49 @@ fn measure(columns: Dimension) {
   report = changes.report(threshold)
   reported = Clock.monotonic()
 
-  truth = Map.of_pairs(List.filled_by(planted, n => (copy key_of(n)[..], planted_change(n))))
-  listed = report.risers + report.fallers
-  errors = listed.filter_map(mover => ((try truth.get(mover.key)) - mover.change).abs())
   Console.print("{columns} columns")
   Console.print(
     "  add {(added - start).micros() * 1000 / (2 * keys)}ns, "
       + "minus {subtracted - added}, report {reported - subtracted}"
   )
+  Console.print("  {score(report)}")
+}
+
+// The same changes, on top of a rise of 30% in every key.
+fn measure_grown() {
+  var earlier = Sketch.new(1, Shape { key_size: 8 })
+  var later = copy earlier, rng = random.new(1)
+  for n in 0..keys {
+    earlier.add(key_of(n), 20_000)
+    later.add(key_of(n), 26_000 + planted_change(n) + rng.between(-10, 10))
+  }
+
+  start = Clock.monotonic()
+  growth = later.measure_growth(earlier)
+  measured = Clock.monotonic()
+  comparison = later.compare(earlier, growth)
+  compared = Clock.monotonic()
+  report = comparison.report(threshold)
+  reported = Clock.monotonic()
+
+  Console.print("{earlier.shape.columns} columns, after a rise of 30%")
   Console.print(
-    "  found {errors.size} of {planted}, {listed.size - errors.size} false, "
-      + "median error {errors.sorted().get(errors.size / 2) else 0}, {report.crowded_buckets} crowded"
+    "  measure_growth {measured - start}, compare {compared - measured}, "
+      + "report {reported - compared}"
   )
+  Console.print("  subtracted: {score(later.minus(earlier).report(threshold))}")
+  Console.print("  compared at the measured {growth}: {score(report)}")
+}
+
+fn score(report: Report) -> Text {
+  truth = Map.of_pairs(List.filled_by(planted, n => (copy key_of(n)[..], planted_change(n))))
+  listed = report.risers + report.fallers
+  errors = listed.filter_map(mover => ((try truth.get(mover.key)) - mover.change).abs())
+  "found {errors.size} of {planted}, {listed.size - errors.size} false, "
+    + "median error {errors.sorted().get(errors.size / 2) else 0}, {report.crowded_buckets} crowded"
 }
 
 fn main() {
   for columns in [64, 256, 1024, 4096] { measure(columns) }
+  measure_grown()
 }

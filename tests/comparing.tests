@@ -64,6 +64,24 @@ test "buckets that fell to zero or below count toward the median" {
   expect sketch_of([(c, 300)]).measure_growth(baseline) fails NoMeasurableGrowth {}
 }
 
+// README.md warns of this.
+test "if most buckets hold real movers, they set the growth, and a steady key is blamed" {
+  baseline = sketch_of([(a, 100), (b, 100), (c, 100)])
+  period = sketch_of([(a, 100), (b, 500), (c, 500)])
+  expect period.compare(baseline, period.measure_growth(baseline)).report(100)
+    == Report { ..quiet, fallers: [mover(a, -400)] }
+}
+
+// README.md warns of this. The small keys grew by 30% in all, but most of them stayed at 1.
+test "tiny counts can hide the growth, and a key that followed it is blamed" {
+  baseline = sketch_of(List.filled_by(100, n => (10 + n, 1)) + [(a, 10_000)])
+  period = sketch_of(List.filled_by(100, n => (10 + n, if n < 30 { 2 } else { 1 })) + [(a, 13_000)])
+  growth = period.measure_growth(baseline)
+  expect growth == Growth.new(1, 1)
+  expect period.compare(baseline, growth).report(100)
+    == Report { ..quiet, risers: [mover(a, 3000)] }
+}
+
 // As floats, these three growths are all 1.
 test "growths that are very close are told apart" {
   n = movers.max_count - 3
