@@ -42,10 +42,73 @@ demo/main.stet does the same with 50,000 clients of a web site.
 | `plus(other)` | Returns the sketch of two streams together. |
 | `report(threshold)` | Returns `risers` and `fallers`, each with its largest change first, and `crowded_buckets`. |
 | `estimate(key)` | Estimates the change of any key. |
+| `Growth.new(numerator, denominator)` | Makes an exact fraction from two numbers from 1 to 2^62 − 1. Its `numerator` and `denominator` are in lowest terms. |
+| `measure_growth(baseline)` | Returns the `Growth` since a baseline. |
+| `compare(baseline, growth)` | Returns a `Comparison`, which has `report` and `estimate` too. |
 | `bytes.encode(sketch)`, `bytes.try_decode<Sketch>(data)` | Saves a sketch, including its seed, and reads it back. These are in std's `bytes`. |
 
 A call fails with `WrongKeySize`, with `Mismatch` if two seeds or shapes differ, or with `Overflow`
-if an amount or a counter would pass ±(2^62 − 1).
+if an amount or a counter would pass ±(2^62 − 1). Measuring can fail with `NoMeasurableGrowth`.
+
+## Periods of different volume
+If all the traffic grew, subtracting shows that growth in every bucket. A comparison finds the keys
+that moved against the trend. A key's change is then its count in the period, less the growth times
+its count in the baseline.
+
+```stet
+import local/movers { Growth, Report, Shape, Sketch }
+
+fn main() {
+  shape = Shape { key_size: 4 }
+  seed = Random.bytes(8).le64(0) else never
+  var last_week = Sketch.new(seed, shape), today = Sketch.new(seed, shape)
+
+  for _ in 0..7 {
+    var day = Sketch.new(seed, shape)
+    for client in 1..=4 { day.add([10, 0, 0, u8(client)], 1000) }
+    last_week = last_week.plus(day)
+  }
+
+  // Three clients grew by 30% today, and one didn't.
+  for client in 1..=3 { today.add([10, 0, 0, u8(client)], 1300) }
+  today.add([10, 0, 0, 4], 1000)
+
+  Console.print("Against an average day")
+  show(today.compare(last_week, Growth.new(1, 7)).report(100))
+
+  growth = today.measure_growth(last_week)
+  Console.print("Against the trend, which is {growth} of last week")
+  show(today.compare(last_week, growth).report(100))
+}
+
+fn show(report: Report) {
+  for mover in report.risers + report.fallers {
+    Console.print("  {mover.key.map(byte => Int(byte))} {mover.change}")
+  }
+}
+```
+```text
+Against an average day
+  [10, 0, 0, 1] 300
+  [10, 0, 0, 2] 300
+  [10, 0, 0, 3] 300
+Against the trend, which is 13/70 of last week
+  [10, 0, 0, 4] -300
+```
+The changes are exact fractions, and the threshold is a whole number in the period's units. Only the
+number that you're shown is rounded, toward zero, and the lists are ordered by that number. It's an
+`Overflow` only if the change in a counter passes ±(2^62 − 1), however large the numbers on the way.
+A comparison takes about twice a sketch's memory, and can't be saved or combined.
+
+`measure_growth` takes every bucket whose total in the baseline is above zero, and divides its total
+in the period by that. The growth is the median of those fractions, or the lower of the middle two,
+so one flooding key can't drag it along. It fails if there's no such bucket, or the median isn't
+above zero. **A measured growth misleads in two cases,** so give your own there if you can:
+- **Most buckets hold real movers.** The movers then set the growth, and steady keys seem to move
+  the other way. If there are many more steady keys than movers, more columns help.
+- **Most buckets hold only tiny counts.** A count of 1 can't grow by 30%, so the median lands on a
+  fraction such as 1/1, or on zero. Large keys that followed the real trend are then listed. Longer
+  periods or fewer columns help.
 
 ## How it works
 Each row hashes a key to one bucket, which keeps a total and a counter for each bit of the key. So
@@ -71,7 +134,8 @@ spells doesn't hash back or isn't supported there.
 - **Use about five columns or more for each mover that you expect.** A few crowded buckets are
   normal, since other rows can still read their keys. If a large share of the `rows × columns`
   buckets are crowded, raise the threshold or use more columns.
-- **Compare periods of about the same volume.** Growth in all the keys is noise in every bucket.
+- **Only subtract periods of about the same volume.** Growth in all the keys is noise in every
+  bucket, so use `compare` for the rest.
 - **If outsiders choose the keys, keep the seed random and private,** or they can pick keys that
   hide each other.
 - **A sketch takes about `rows × columns × (64 × key_size + 32)` bytes,** which is 2.8 MB for 8-byte
@@ -88,6 +152,14 @@ by up to 10, and reports with a threshold of 1,000. The times are from a shared 
 | 256 | 181 | 0 | 302 | 242 of 1,280 | 0.2 µs | 1 ms |
 | 1,024 | 200 | 0 | 73 | 81 of 5,120 | 0.2 to 0.4 µs | 3 to 5 ms |
 | 4,096 | 200 | 0 | 37 | 20 of 20,480 | 0.5 to 1.4 µs | 12 to 25 ms |
+
+It then plants the same changes in a period where every key also grew by 30%, with 1,024 columns.
+Measuring takes under 1 ms, and gives 1.2999995.
+
+| Calls | Found | False | Median error | Crowded | Time |
+|-|-:|-:|-:|-:|-:|
+| `minus` and `report` | 0 | 3 | | 5,120 of 5,120 | |
+| `compare` and `report` | 200 | 0 | 74 | 81 of 5,120 | 9 to 12 ms |
 
 ## Saved sketches
 Reading checks that the bytes are well formed, that the numbers of rows, buckets and counters match
@@ -115,7 +187,21 @@ Of every sketch:
 - A key's buckets come from SipHash-2-4 of the whole key under the seed, by a fixed formula.
 - A saved sketch reads back the same, if its bytes haven't changed.
 
-Of whole periods, in proved.stet:
+Of every comparison and growth:
+- A growth equals the fraction that was given, and is in lowest terms.
+- Each of a comparison's counters is exactly the period's, less the growth times the baseline's.
+- The first three points above hold of those exact fractions, so rounding never decides what's
+  listed or crowded. An estimate is the exact median, rounded toward zero, and sets the order.
+- `compare` fails with `Overflow` exactly when the change in some counter passes ±(2^62 − 1), and
+  no number wraps around on the way.
+- A measured growth is the median that's described above, and `NoMeasurableGrowth` comes exactly
+  when there's none above zero. If more than half of the measured buckets grew by the same positive
+  fraction, that's the growth.
+- Comparing and measuring refuse different seeds, and then different shapes, before anything else.
+- If every key's count is its baseline count times the growth, nothing is listed and no bucket is
+  crowded, at any threshold.
+
+Of whole periods that are subtracted, in proved.stet:
 - Subtracting two periods gives exactly the sketch of their net changes.
 - Two periods in which every key has the same count report no movers and no crowded buckets.
 - A change is listed, on the right side, if in most rows it's larger than the other changes in its
@@ -135,7 +221,10 @@ Of whole periods, in proved.stet:
 Where the proofs stop:
 - They're about calls that return. They assume that memory and time don't run out, and that the
   claims of Stet's standard library hold, including those on sorting, SipHash and bytes.
-- They don't say how often keys share a bucket, or that a listed key really occurred.
+- They don't say how often keys share a bucket, that a listed key really occurred, or that a
+  measured growth is the real trend.
+- A comparison is read by the same rules, but the laws on how far a change must outweigh its
+  neighbors are only proved for subtracting.
 - Those about whole periods don't cover a sketch that was read from damaged bytes.
 
 ## What's only tested
@@ -144,10 +233,14 @@ Where the proofs stop:
   version saved still means the same. The formula's proof takes std's `splitmix.mix` as it finds it.
 - That bytes which are cut short, or have the wrong sizes or a counter out of range, are refused.
 - That a single neighbor can't hide a change that reaches the threshold without crowding its bucket.
+- That a comparison at a growth of 1 gives the answers of subtracting.
+- That a comparison's lists, estimates and crowds match a slow model that works from the keys' own
+  counts, in model.tests.
 - The failures' messages, and the sizes that `WrongKeySize` gives.
 
 ## What's checked at run time
-A threshold or a dimension under 1 is a mistake in the caller, and panics. For a number from
-outside, use `Threshold.of(n)` or `Dimension.of(n)`. Give a dimension an upper limit of your own as
-well, since a shape that doesn't fit in memory ends the program. Saved bytes are checked on every
-read, as far as "Saved sketches" says.
+A threshold or a dimension under 1 is a mistake in the caller, and panics. So is either number of a
+growth, if it isn't from 1 to 2^62 − 1. For a number from outside, use `Threshold.of(n)`,
+`Dimension.of(n)` or `GrowthTerm.of(n)`. Give a dimension an upper limit of your own as well, since
+a shape that doesn't fit in memory ends the program. Saved bytes are checked on every read, as far
+as "Saved sketches" says.
