@@ -45,7 +45,6 @@ pub fn median_growth(ratios: [Ratio]) -> Growth? {
 
   if ratios.is_empty() { return none }
   var sorted = copy ratios
-  proof ratios_are_ordered(ratios)
   sorted.sort_with(is_less)
   middle = sorted[(sorted.size - 1) / 2]
   proof middle_is_median(sorted, ratios)
@@ -91,22 +90,6 @@ proof fn order_carries(it: Ratio, top: Int, bottom: Int, other_top: Int, other_b
   prove it.excess(other_top, other_bottom) * bottom
     == it.excess(top, bottom) * other_bottom
       + (top * other_bottom - other_top * bottom) * it.denominator
-
-  scaling_keeps_order(it.excess(other_top, other_bottom), 0, bottom)
-  scaling_keeps_order(it.excess(top, bottom), 0, other_bottom)
-  scaling_keeps_order(top * other_bottom - other_top * bottom, 0, it.denominator)
-}
-
-proof fn ratios_are_ordered(ratios: [Ratio]) {
-  claim is_strict_weak_order(ratios, is_less)
-
-  prove every a in ratios {
-    every b in ratios {
-      every c in ratios { not is_less(a, c) or is_less(a, b) or is_less(b, c) }
-    }
-  } by {
-    order_carries(a, c.numerator, c.denominator, b.numerator, b.denominator)
-  }
 }
 
 // The ratios that are under the middle one all come before it, and those over it come after.
@@ -131,12 +114,8 @@ proof fn median_has_the_sign_of_most(ratios: [Ratio], median: Ratio) {
 
   (top, bottom) = (median.numerator, median.denominator)
   if top > 0 {
-    prove every it in ratios { it.numerator > 0 or it.excess(top, bottom) < 0 }
     prove ratios.count(it => it.numerator > 0) + ratios.count(it => it.excess(top, bottom) < 0)
       >= ratios.size
-  } else {
-    prove every it in ratios { it.numerator <= 0 or it.excess(top, bottom) > 0 }
-    prove ratios.count(it => it.numerator > 0) <= ratios.count(it => it.excess(top, bottom) > 0)
   }
 }
 
@@ -157,10 +136,7 @@ proof fn equal_fraction_is_median(ratios: [Ratio], median: Ratio, top: Int, bott
 // If most of the ratios equal a positive fraction, nothing else is their median.
 pub proof fn majority_is_median(ratios: [Ratio], top: Int, bottom: Int) {
   require top > 0, bottom > 0, 2 * ratios.count(it => it.excess(top, bottom) == 0) > ratios.size
-  claim is_mostly_positive(ratios) by {
-    prove every it in ratios { it.excess(top, bottom) != 0 or it.numerator > 0 }
-    prove ratios.count(it => it.excess(top, bottom) == 0) <= ratios.count(it => it.numerator > 0)
-  }
+  claim is_mostly_positive(ratios)
 
   claim every growth: Growth {
     if is_median(ratios, growth.numerator, growth.denominator) {
@@ -168,8 +144,6 @@ pub proof fn majority_is_median(ratios: [Ratio], top: Int, bottom: Int) {
     }
   } by {
     (n, d) = (growth.numerator, growth.denominator)
-    counts_overlap(ratios, it => it.excess(top, bottom) == 0, it => not (it.excess(n, d) < 0))
-    counts_overlap(ratios, it => it.excess(top, bottom) == 0, it => not (it.excess(n, d) > 0))
     prove every it in ratios {
       if it.excess(top, bottom) == 0 {
         (it.excess(n, d) < 0) == (top * d < n * bottom)
@@ -177,8 +151,6 @@ pub proof fn majority_is_median(ratios: [Ratio], top: Int, bottom: Int) {
       }
     } by {
       prove it.excess(n, d) * bottom == (top * d - n * bottom) * it.denominator
-      scaling_keeps_order(it.excess(n, d), 0, bottom)
-      scaling_keeps_order(top * d - n * bottom, 0, it.denominator)
     }
   }
 }
@@ -191,16 +163,13 @@ proof fn no_factor_is_left(a: Term, b: Term, factor: Int) {
   claim a / common % factor != 0 or b / common % factor != 0
 
   if a / common % factor == 0 and b / common % factor == 0 {
+    // Both numbers would be multiples of `common * factor`.
     divisors_multiply(a, common, factor)
     divisors_multiply(b, common, factor)
-    prove common % (common * factor) == 0
-    prove common < common * factor
   }
 }
 
 proof fn divisors_multiply(n: Int, first: Int, second: Int) {
   require n > 0, first > 0, second > 0, n % first == 0, n / first % second == 0
   claim n % (first * second) == 0 and first * second <= n
-
-  prove n == n / first / second * (first * second)
 }

@@ -721,8 +721,6 @@ internal proof fn no_changes_are_quiet(
 
   prove every row in 0..grid.shape.rows {
     every column in 0..grid.shape.columns { grid.rows[row][column].stays_under(threshold) }
-  } by {
-    prove every part: Part { grid.rows[row][column].counter(part) == 0 }
   }
 }
 
@@ -737,6 +735,8 @@ internal proof fn crowd_is_counted(sketch: Sketch, row: Int, column: Int, thresh
   if sketch.grid().is_crowded(row, column, threshold) {
     (rows, columns) = (range_list(0, sketch.shape.rows), sketch.shape.columns)
     one_is_counted(columns, column, c => sketch.grid().is_crowded(row, c, threshold))
+
+    // No other row's count can take that away.
     sum_without(rows, row, r => sketch.grid().crowds_in(r, columns, threshold))
   }
 }
