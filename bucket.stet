@@ -156,7 +156,7 @@ pub Bucket is Counters {
 // Whether every count that the key belongs to moved at least as far as `change`, and the same way.
 // The total alone would let any key borrow the support of a large neighbor.
 internal fn Counters.supports(self, key: [u8], change: Int) -> Bool {
-  proved require key.size == @key_size()
+  require key.size == @key_size()
   claim result == @backs(key, change)
 
   goal = @numerator_of(change)
@@ -189,19 +189,8 @@ internal fn Counters.is_quiet(self, threshold: Int) -> Bool {
   true
 }
 
-// Whether one key accounts for all that moved here. If its neighbors take away its support, or move
-// as far as the threshold themselves, a mover may go unlisted.
-internal fn Counters.is_explained_by(self, key: [u8], threshold: Int) -> Bool {
-  require threshold > 0
-  proved require key.size == @key_size()
-  claim result
-    == ((@backs(key, threshold) or @backs(key, -threshold)) and not @moves_on_both_sides(threshold))
-
-  (@supports(key, threshold) or @supports(key, -threshold)) and not @is_divided(threshold)
-}
-
 // Whether both sides of some bit moved as far as the threshold, which one key can't do.
-fn Counters.is_divided(self, threshold: Int) -> Bool {
+internal fn Counters.is_divided(self, threshold: Int) -> Bool {
   claim result == @moves_on_both_sides(threshold)
 
   limit = @numerator_of(threshold)

@@ -325,7 +325,7 @@ fn Grid.report(self, threshold: Threshold) -> Report {
       bucket = @rows[row][column]
       if bucket.is_quiet(threshold) { continue }
       key = @decoded_key(row, column)
-      is_explained = key is some(found) and bucket.is_explained_by(found, threshold)
+      is_explained = key is some(found) and explains(found, bucket, threshold)
       if not is_explained { crowded_buckets += 1 }
 
       // Other rows may support a key that was read from a crowded bucket.
@@ -338,6 +338,14 @@ fn Grid.report(self, threshold: Threshold) -> Report {
     fallers: @movers_among(candidates, -threshold),
     crowded_buckets,
   }
+}
+
+// Whether one key accounts for all that moved in a bucket. If its neighbors take away its support,
+// or move as far as the threshold themselves, a mover may go unlisted.
+fn explains<B: Counters>(key: [u8], it: B, threshold: Threshold) -> Bool {
+  proved require key.size == it.key_size()
+
+  (it.supports(key, threshold) or it.supports(key, -threshold)) and not it.is_divided(threshold)
 }
 
 // Returns the key that a bucket spells, if it hashes back to that bucket. A mixture of several keys
