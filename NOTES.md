@@ -15,7 +15,8 @@ None.
    spells a key whose support its neighbors take away.
 5. Sketches with different seeds or shapes are never combined, compared or measured against each
    other. That's refused before any other failure.
-6. No count silently overflows, and a call that's refused changes nothing.
+6. No count silently overflows, and a call that's refused changes nothing. A refused batch leaves
+   none of its entries in the sketch, not even those before the one at fault.
 7. A row *supports* a key if the total of the key's bucket, and the key's own side of every bit
    there, all moved by the threshold or more, in the reported direction. The total alone would let
    any key borrow the support of a large neighbor.
@@ -30,6 +31,10 @@ None.
     changes as exact fractions.
 11. If more than half of the buckets that are measured grew by the same positive fraction, that's
     the growth measured, however far the others moved.
+12. Batches that are accepted give exactly the sketch that single adds of their entries would,
+    however I split the entries into batches.
+13. A batch is accepted exactly when its entries would all be accepted one at a time, in order. If
+    they wouldn't, the failure is about the first one that wouldn't be.
 
 ## Other rules
 - Movers with equal changes are listed in the order of their keys' bytes.
@@ -51,3 +56,7 @@ None.
   The growth is the median of their totals in the period over their totals in the baseline, or the
   lower of the middle two. With no such bucket, or a median that isn't above zero, no growth can be
   measured.
+- A refused batch's failure holds the entry's position, counting from 0, and the failure that a
+  single add would give. Its message has both.
+- A batch takes about as long as single adds of its entries, however long it is and however wide the
+  sketch is.
