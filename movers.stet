@@ -43,6 +43,9 @@ pub type Comparison { seed: u64, shape: Shape, rows: List<List<FractionBucket>> 
     every it in buckets { it.key_size() == @shape.key_size }
   }
 
+// One item of a batch. The amount may be negative.
+pub data Entry { key: List<u8>, amount: Int }
+
 // The change is an estimate. It's positive for a riser, and negative for a faller.
 pub data Mover { key: List<u8>, change: Count }
 
@@ -62,6 +65,23 @@ pub data Overflow {}
 
 Overflow is Shown {
   fn text(self) -> Text { "a count would be further from zero than {max_count}" }
+}
+
+// The first entry of a batch that a single add would refuse. Positions count from 0.
+pub data RefusedEntry { position: Size, reason: Refusal }
+
+// What that single add would fail with.
+pub type Refusal = wrong_key_size(WrongKeySize) | overflow(Overflow)
+
+RefusedEntry is Shown {
+  fn text(self) -> Text {
+    reason = match @reason {
+      :wrong_key_size(failure) => failure.text()
+      :overflow(failure) => failure.text()
+    }
+
+    "the batch was refused at position {@position}: {reason}"
+  }
 }
 
 // Two sketches put the same key in different buckets, so their counters can't be compared.
@@ -131,6 +151,30 @@ pub fn Sketch.add(edit self, key: [u8], amount: Int = 1) fails WrongKeySize | Ov
     }
 
     @rows[row][column_of(hash, row, @shape.columns)].add(key, count)
+  }
+}
+
+// Adds the entries in order, as single adds would. A call that fails changes nothing.
+pub fn Sketch.add_batch(edit self, entries: [Entry]) fails RefusedEntry {
+  for position, entry in entries {
+    @add(entry.key, entry.amount) catch failure {
+      // Working on a copy would cost a small batch as much as the whole sketch is wide.
+      @take_back(entries[..position])
+      reason: Refusal = match failure {
+        WrongKeySize(it) => :wrong_key_size(it)
+        Overflow(it) => :overflow(it)
+      }
+
+      fail RefusedEntry { position, reason }
+    }
+  }
+}
+
+// Undoes the entries that were just added. Going backward, each counter only returns to values that
+// it held before, so none can overflow.
+fn Sketch.take_back(edit self, added: [Entry]) {
+  for entry in reverse added {
+    @add(entry.key, -entry.amount) catch _ { never }
   }
 }
 
