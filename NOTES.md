@@ -59,4 +59,4 @@ None.
 - A refused batch's failure holds the entry's position, counting from 0, and the failure that a
   single add would give. Its message has both.
 - A batch takes about as long as single adds of its entries, however long it is and however wide the
-  sketch is.
+  sketch is. One that's refused can take twice as long, since its earlier entries are taken back.
