@@ -117,7 +117,7 @@ pub fn Sketch.new(seed: u64, shape: Shape) -> Sketch {
 pub fn Sketch.add(edit self, key: [u8], amount: Int = 1) fails WrongKeySize | Overflow {
   claim @seed == old @seed and @shape == old @shape
   claim if key.size != @shape.key_size {
-    fails WrongKeySize
+    fails WrongKeySize { expected, found } and expected == @shape.key_size and found == key.size
   } else if (old self).can_hold(key, amount) {
     succeeds
   } else {
@@ -156,10 +156,25 @@ pub fn Sketch.add(edit self, key: [u8], amount: Int = 1) fails WrongKeySize | Ov
 
 // Adds the entries in order, as single adds would. A call that fails changes nothing.
 pub fn Sketch.add_batch(edit self, entries: [Entry]) fails RefusedEntry {
+  claim @seed == old @seed and @shape == old @shape
+  claim succeeds == (old self).admits_first(entries, entries.size)
+  claim if succeeds { @is_after(old self, entries) }
+  claim if fails { self == old self }
+  claim if fails RefusedEntry { position, reason } {
+    position < entries.size
+      and (old self).admits_first(entries, position)
+      and not (old self).admits(entries, position)
+      and is_reason(reason, entries[position].key, @shape)
+  }
+
   for position, entry in entries {
+    invariant @is_after(old self, entries[..position])
+    invariant (old self).admits_first(entries, position)
+
+    proof room_is_in_counters(self, entry.key, entry.amount)
     @add(entry.key, entry.amount) catch failure {
       // Working on a copy would cost a small batch as much as the whole sketch is wide.
-      @take_back(entries[..position])
+      @take_back(entries[..position], proof_only(old self))
       reason: Refusal = match failure {
         WrongKeySize(it) => :wrong_key_size(it)
         Overflow(it) => :overflow(it)
@@ -172,10 +187,22 @@ pub fn Sketch.add_batch(edit self, entries: [Entry]) fails RefusedEntry {
 
 // Undoes the entries that were just added. Going backward, each counter only returns to values that
 // it held before, so none can overflow.
-fn Sketch.take_back(edit self, added: [Entry]) {
-  for entry in reverse added {
+fn Sketch.take_back(edit self, added: [Entry], start: ProofOnly<Sketch>) {
+  proved require @is_after(start, added), start.admits_first(added, added.size)
+  claim self == start
+
+  for at, entry in reverse added {
+    invariant @is_after(start, added[..at])
+
+    prove start.admits(added, at) and (at == 0 or start.admits(added, at - 1))
+    prove @can_hold(entry.key, -entry.amount) by {
+      room_is_in_counters(self, entry.key, -entry.amount)
+    }
+
     @add(entry.key, -entry.amount) catch _ { never }
   }
+
+  proof counters_decide(self, start)
 }
 
 // Returns the sketch of each key's net change since an earlier period.
@@ -534,6 +561,41 @@ spec fn Sketch.can_hold(self, key: [u8], amount: Int) -> Bool {
     and every row, buckets in @rows { buckets[home(@seed, @shape, key, row)].can_hold(key, amount) }
 }
 
+// Adds up the amounts of all the keys that a counter includes.
+internal spec fn total_in(seed: u64, shape: Shape, cell: Cell, entries: [Entry]) -> Int {
+  entries.sum(entry => if is_counted_in(seed, shape, entry.key, cell) { entry.amount } else { 0 })
+}
+
+// Whether this is an earlier sketch with these entries added, and nothing else.
+internal spec fn Sketch.is_after(self, start: Sketch, entries: [Entry]) -> Bool {
+  @seed == start.seed and @shape == start.shape and every cell: Cell {
+    @counter(cell) == start.counter(cell) + total_in(start.seed, start.shape, cell, entries)
+  }
+}
+
+// Whether the entry at a position would be accepted, once those before it had been added.
+internal spec fn Sketch.admits(self, entries: [Entry], at: Int) -> Bool {
+  0 <= at < entries.size
+    and entries[at].key.size == @shape.key_size
+    and fits(entries[at].amount)
+    and every cell: Cell {
+      fits(@counter(cell) + total_in(@seed, @shape, cell, entries[..at + 1]))
+    }
+}
+
+internal spec fn Sketch.admits_first(self, entries: [Entry], count: Int) -> Bool {
+  every at in 0..count { @admits(entries, at) }
+}
+
+// A key of the wrong size is refused for that, whatever its amount.
+internal spec fn is_reason(reason: Refusal, key: [u8], shape: Shape) -> Bool {
+  match reason {
+    :wrong_key_size(it) =>
+      key.size != shape.key_size and it.expected == shape.key_size and it.found == key.size
+    :overflow(_) => key.size == shape.key_size
+  }
+}
+
 spec fn Sketch.can_combine(self, other: Sketch, sign: Sign) -> Bool {
   @shape == other.shape and every row in 0..@shape.rows {
     every column in 0..@shape.columns {
@@ -798,6 +860,37 @@ proof fn one_is_counted(size: Int, at: Int, is_counted: fn(Int) -> Bool) {
   claim range_list(0, size).count(is_counted) > 0
 
   prove range_list(0, size)[at] == at
+}
+
+// There's room for an amount exactly when every counter would still fit.
+proof fn room_is_in_counters(sketch: Sketch, key: [u8], amount: Int) {
+  spec has_room = fits(amount) and every cell: Cell {
+    fits(
+      sketch.counter(cell)
+        + if is_counted_in(sketch.seed, sketch.shape, key, cell) { amount } else { 0 }
+    )
+  }
+
+  claim if key.size == sketch.shape.key_size { sketch.can_hold(key, amount) == has_room }
+
+  if key.size == sketch.shape.key_size and has_room {
+    prove every row in 0..sketch.shape.rows {
+      sketch.rows[row][home(sketch.seed, sketch.shape, key, row)].can_hold(key, amount)
+    } by {
+      column = home(sketch.seed, sketch.shape, key, row)
+      prove fits(sketch.counter(Cell { row, column, part: :total }) + amount)
+      prove every at in 0..key.size {
+        every bit in 0..8 {
+          if bucket.is_set(key[at], bit) { fits(sketch.rows[row][column].ones[at][bit] + amount) }
+        }
+      } by {
+        ones = Cell { row, column, part: :ones(at, bit) }
+        prove if is_counted_in(sketch.seed, sketch.shape, key, ones) {
+          fits(sketch.counter(ones) + amount)
+        }
+      }
+    }
+  }
 }
 
 // There's room for an amount if there would be in the fullest counter.

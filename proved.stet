@@ -1,21 +1,17 @@
 // Laws about whole periods. This file is only here for its proofs, and users can't import it.
 import bytes
 import ./movers {
-  Cell, Count, Growth, Threshold, Report, Shape, Sketch, home, is_counted_in, lists,
+  Cell, Count, Entry, Growth, Threshold, Report, Shape, Sketch, home, is_counted_in, lists,
+  total_in,
 }
 import ./growth { Ratio }
 import ./bucket { Bit, Counters, fits, goes_as_far, is_set }
 
-pub data Event { key: List<u8>, amount: Int }
+pub type Event = Entry
 
 // Adds up the amounts of one key.
 spec fn count_of(key: [u8], events: [Event]) -> Int {
   events.sum(event => if event.key == key { event.amount } else { 0 })
-}
-
-// Adds up the amounts of all the keys that a counter includes.
-spec fn total_in(seed: u64, shape: Shape, cell: Cell, events: [Event]) -> Int {
-  events.sum(event => if is_counted_in(seed, shape, event.key, cell) { event.amount } else { 0 })
 }
 
 // Whether `net` gives each key's change between two periods.
