@@ -160,12 +160,7 @@ pub fn Sketch.add_batch(edit self, entries: [Entry]) fails RefusedEntry {
   claim succeeds == (old self).admits_first(entries, entries.size)
   claim if succeeds { @is_after(old self, entries) }
   claim if fails { self == old self }
-  claim if fails RefusedEntry { position, reason } {
-    position < entries.size
-      and (old self).admits_first(entries, position)
-      and not (old self).admits(entries, position)
-      and is_reason(reason, entries[position].key, @shape)
-  }
+  claim if fails refused { (old self).is_first_refusal(entries, refused) }
 
   for position, entry in entries {
     invariant @is_after(old self, entries[..position])
@@ -587,12 +582,16 @@ internal spec fn Sketch.admits_first(self, entries: [Entry], count: Int) -> Bool
   every at in 0..count { @admits(entries, at) }
 }
 
-// A key of the wrong size is refused for that, whatever its amount.
-internal spec fn is_reason(reason: Refusal, key: [u8], shape: Shape) -> Bool {
-  match reason {
+// Whether a failure names the first entry that wouldn't be accepted, and says why. A key of the
+// wrong size is refused for that, whatever its amount.
+internal spec fn Sketch.is_first_refusal(self, entries: [Entry], refused: RefusedEntry) -> Bool {
+  at = refused.position
+  if at >= entries.size { return false }
+  size = entries[at].key.size
+  @admits_first(entries, at) and not @admits(entries, at) and match refused.reason {
     :wrong_key_size(it) =>
-      key.size != shape.key_size and it.expected == shape.key_size and it.found == key.size
-    :overflow(_) => key.size == shape.key_size
+      size != @shape.key_size and it.expected == @shape.key_size and it.found == size
+    :overflow(_) => size == @shape.key_size
   }
 }
 
@@ -863,7 +862,7 @@ proof fn one_is_counted(size: Int, at: Int, is_counted: fn(Int) -> Bool) {
 }
 
 // There's room for an amount exactly when every counter would still fit.
-proof fn room_is_in_counters(sketch: Sketch, key: [u8], amount: Int) {
+internal proof fn room_is_in_counters(sketch: Sketch, key: [u8], amount: Int) {
   spec has_room = fits(amount) and every cell: Cell {
     fits(
       sketch.counter(cell)

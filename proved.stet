@@ -1,8 +1,8 @@
 // Laws about whole periods. This file is only here for its proofs, and users can't import it.
 import bytes
 import ./movers {
-  Cell, Count, Entry, Growth, Threshold, Report, Shape, Sketch, home, is_counted_in, lists,
-  total_in,
+  Cell, Count, Entry, Growth, Overflow, RefusedEntry, Threshold, WrongKeySize, Report, Shape,
+  Sketch, home, is_counted_in, lists, total_in,
 }
 import ./growth { Ratio }
 import ./bucket { Bit, Counters, fits, goes_as_far, is_set }
@@ -341,6 +341,47 @@ pub fn measure_common_growth(period: Sketch, baseline: Sketch, top: Int, bottom:
 
   proof growth.majority_is_median(ratios, top, bottom)
   period.measure_growth(baseline)
+}
+
+// The loop that callers wrote before there were batches. It stops at the first refusal.
+fn add_singly(edit sketch: Sketch, entries: [Entry]) -> RefusedEntry? {
+  claim (result is none) == (old sketch).admits_first(entries, entries.size)
+  claim if result is none { sketch.is_after(old sketch, entries) }
+  claim if result is some(refused) { (old sketch).is_first_refusal(entries, refused) }
+
+  for position, entry in entries {
+    invariant sketch.is_after(old sketch, entries[..position])
+    invariant (old sketch).admits_first(entries, position)
+
+    proof movers.room_is_in_counters(sketch, entry.key, entry.amount)
+    sketch.add(entry.key, entry.amount) catch failure {
+      return match failure {
+        WrongKeySize(it) => RefusedEntry { position, reason: :wrong_key_size(it) }
+        Overflow(it) => RefusedEntry { position, reason: :overflow(it) }
+      }
+    }
+  }
+
+  none
+}
+
+// However entries are split into batches, they give the sketch that single adds do. A batch is
+// refused exactly where a single add first is, for the same reason, and then leaves no trace.
+pub fn batches_match_single_adds(start: Sketch, batches: [List<Entry>]) -> Bool {
+  claim result
+
+  var batched = copy start, single = copy start
+  for batch in batches {
+    invariant batched == single
+
+    before = copy batched
+    refusal = add_singly(edit single, batch)
+    batched.add_batch(batch) catch refused { return refusal == refused and batched == before }
+    if refusal is not none { return false }
+    proof movers.counters_decide(batched, single)
+  }
+
+  batched == single
 }
 
 // Saving a sketch loses nothing.
