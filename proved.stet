@@ -372,6 +372,7 @@ pub fn batches_match_single_adds(start: Sketch, batches: [List<Entry>]) -> Bool 
 
   var batched = copy start, single = copy start
   for batch in batches {
+    // They agree after every batch, so it can't matter where the splits are.
     invariant batched == single
 
     before = copy batched
