@@ -38,6 +38,7 @@ demo/main.stet does the same with 50,000 clients of a web site.
 |-|-|
 | `Sketch.new(seed, shape)` | Makes an empty sketch. A `Shape` has a `key_size` in bytes, `rows` (5) and `columns` (1,024). |
 | `add(key, amount = 1)` | Adds to a key's count, or takes from it. For a number as a key, pass `u64(id).be_bytes()`, which is 8 bytes. |
+| `add_batch(entries)` | Adds a list of `Entry { key, amount }` in order: all of them, or none. |
 | `minus(earlier)` | Returns the sketch of the net changes. |
 | `plus(other)` | Returns the sketch of two streams together. |
 | `report(threshold)` | Returns `risers` and `fallers`, each with its largest change first, and `crowded_buckets`. |
@@ -48,7 +49,41 @@ demo/main.stet does the same with 50,000 clients of a web site.
 | `bytes.encode(sketch)`, `bytes.try_decode<Sketch>(data)` | Saves a sketch, including its seed, and reads it back. These are in std's `bytes`. |
 
 A call fails with `WrongKeySize`, with `Mismatch` if two seeds or shapes differ, or with `Overflow`
-if an amount or a counter would pass ±(2^62 − 1). Measuring can fail with `NoMeasurableGrowth`.
+if an amount or a counter would pass ±(2^62 − 1). Measuring can fail with `NoMeasurableGrowth`,
+and a batch with `RefusedEntry`.
+
+## Batches
+```stet
+import local/movers { Entry, Shape, Sketch }
+
+fn main() {
+  seed = Random.bytes(8).le64(0) else never
+  var sketch = Sketch.new(seed, Shape { key_size: 4 })
+  client: List<u8> = [10, 0, 0, 1]
+  sketch.add_batch([Entry { key: client, amount: 700 }, Entry { key: client, amount: -200 }])
+
+  batch = [Entry { key: client, amount: 40 }, Entry { key: [10, 0, 2], amount: 1 }]
+  sketch.add_batch(batch) catch refused {
+    Console.print("Line {refused.position + 1} of the log is bad")
+    Console.print("{refused}")
+  }
+
+  Console.print("{sketch.estimate(client)}")
+}
+```
+```text
+Line 2 of the log is bad
+the batch was refused at position 1: the key has 3 bytes, but this sketch's keys have 4
+500
+```
+The entries count in order, by the rules of `add`, so one that overflows is refused even if a later
+one would cancel it. A `RefusedEntry` has the `position` of the first entry that `add` would
+refuse, counting from 0, and a `reason`. That's `:wrong_key_size(failure)` or `:overflow(failure)`,
+and holds what `add` would fail with. **A refused batch adds nothing,** not even the entries before
+that one, so you can mend it and send the whole batch again.
+
+A batch takes about as long as single adds, however long it is and however wide the sketch is. One
+that's refused can take twice as long, since its earlier entries are taken back.
 
 ## Periods of different volume
 If all the traffic grew, subtracting shows that growth in every bucket. A comparison finds the keys
@@ -184,6 +219,11 @@ Of every sketch:
   seeds.
 - No counter wraps around. `add`, `minus`, `plus` and `estimate` fail only for the reasons above,
   and an `add` that fails changes nothing.
+- Accepted batches give exactly the sketch that single adds of their entries would, however the
+  entries are split.
+- A batch is accepted exactly when single adds would accept all its entries, in order. Otherwise the
+  failure has the position of the first that they'd refuse, and the same reason and sizes, and the
+  sketch is as it was before the batch.
 - A key's buckets come from SipHash-2-4 of the whole key under the seed, by a fixed formula.
 - A saved sketch reads back the same, if its bytes haven't changed.
 
@@ -236,7 +276,9 @@ Where the proofs stop:
 - That a comparison at a growth of 1 gives the answers of subtracting.
 - That a comparison's lists, estimates and crowds match a slow model that works from the keys' own
   counts, in model.tests.
-- The failures' messages, and the sizes that `WrongKeySize` gives.
+- That a batch is about as fast as single adds. test/batch_speed.stet prints the times, for batches
+  of 2, 3 and 100,000 and up to 65,536 columns, and fails only if a batch is several times slower.
+- The failures' messages, and the sizes that `WrongKeySize` gives for an estimate.
 
 ## What's checked at run time
 A threshold or a dimension under 1 is a mistake in the caller, and panics. So is either number of a
