@@ -138,12 +138,15 @@ A comparison takes about twice a sketch's memory, and can't be saved or combined
 `measure_growth` takes every bucket whose total in the baseline is above zero, and divides its total
 in the period by that. The growth is the median of those fractions, or the lower of the middle two,
 so one flooding key can't drag it along. It fails if there's no such bucket, or the median isn't
-above zero. **A measured growth misleads in two cases,** so give your own there if you can:
+above zero. **A measured growth misleads in these cases,** so give your own there if you can:
 - **Most buckets hold real movers.** The movers then set the growth, and steady keys seem to move
   the other way. If there are many more steady keys than movers, more columns help.
 - **Most buckets hold only tiny counts.** A count of 1 can't grow by 30%, so the median lands on a
   fraction such as 1/1, or on zero. Large keys that followed the real trend are then listed. Longer
   periods or fewer columns help.
+- **One key dwarfs the threshold.** Any error in the growth is multiplied by a key's count in the
+  baseline. If 1.3 is measured as 1.30003, a key of 100 million that followed the trend seems to
+  fall by 3,000. A higher threshold helps.
 
 ## How it works
 Each row hashes a key to one bucket, which keeps a total and a counter for each bit of the key. So
@@ -165,7 +168,7 @@ spells doesn't hash back or isn't supported there.
   them at 1,400. The rest only show as crowded buckets.
 - **A mover can be missed even if no bucket is crowded.** Two or more neighbors can together hold
   every counter of its bucket under the threshold, and four keys can cancel there exactly. A key is
-  still found if it stands out in most of its rows.
+  sure to be found if, in most rows, its change beats all its neighbors' together by the threshold.
 - **Use about five columns or more for each mover that you expect.** A few crowded buckets are
   normal, since other rows can still read their keys. If a large share of the `rows × columns`
   buckets are crowded, raise the threshold or use more columns.
@@ -217,8 +220,8 @@ Of every sketch:
   threshold in its list's direction.
 - Sketches with different seeds or shapes are never combined. If both differ, the failure names the
   seeds.
-- No counter wraps around. `add`, `minus`, `plus` and `estimate` fail only for the reasons above,
-  and an `add` that fails changes nothing.
+- No counter wraps around. `add`, `minus`, `plus` and `estimate` fail only for a key of the wrong
+  size, different seeds or shapes, or an overflow. An `add` that fails changes nothing.
 - Accepted batches give exactly the sketch that single adds of their entries would, however the
   entries are split.
 - A batch is accepted exactly when single adds would accept all its entries, in order. Otherwise the
@@ -228,33 +231,33 @@ Of every sketch:
 - A saved sketch reads back the same, if its bytes haven't changed.
 
 Of every comparison and growth:
-- A growth equals the fraction that was given, and is in lowest terms.
+- `Growth.new` returns the fraction that it was given, in lowest terms.
 - Each of a comparison's counters is exactly the period's, less the growth times the baseline's.
-- The first three points above hold of those exact fractions, so rounding never decides what's
-  listed or crowded. An estimate is the exact median, rounded toward zero, and sets the order.
+- A sketch's rules for listing keys and counting crowded buckets hold of those exact fractions, so
+  rounding decides neither. An estimate is the exact median, rounded toward zero, and sets the
+  lists' order.
 - `compare` fails with `Overflow` exactly when the change in some counter passes ±(2^62 − 1), and
   no number wraps around on the way.
-- A measured growth is the median that's described above, and `NoMeasurableGrowth` comes exactly
-  when there's none above zero. If more than half of the measured buckets grew by the same positive
-  fraction, that's the growth.
+- A measured growth is the median growth of the buckets whose baseline total is above zero, or the
+  lower of the middle two. `NoMeasurableGrowth` comes exactly when there's no such median above
+  zero. If more than half of those buckets grew by the same positive fraction, that's the growth.
 - Comparing and measuring refuse different seeds, and then different shapes, before anything else.
 - If every key's count is its baseline count times the growth, nothing is listed and no bucket is
   crowded, at any threshold.
 
-Of whole periods that are subtracted, in proved.stet:
+Of whole periods that are subtracted, where a key's *noise* in a row is the sum of the other keys'
+changes in its bucket, ignoring their signs:
 - Subtracting two periods gives exactly the sketch of their net changes.
 - Two periods in which every key has the same count report no movers and no crowded buckets.
-- A change is listed, on the right side, if in most rows it's larger than the other changes in its
-  bucket put together, ignoring their signs, by at least the threshold.
-- If in most rows a change is larger than those others by any amount, and its bucket's total or a
-  side of a bit moved by the threshold, then it's listed on the right side or some bucket is counted
-  as crowded.
-- If two keys share a bucket, and each change is larger than the rest of that bucket's put together,
-  ignoring their signs, by at least the threshold, then `crowded_buckets` isn't 0.
-- If in most rows the other changes in a key's bucket come to no more than some amount, ignoring
-  their signs, then the key's estimate is off by no more than that.
-- Such a key is listed only if its true change, give or take that amount, reaches the threshold in
-  its list's direction. So a steady key isn't listed if that amount is under the threshold.
+- A key is listed, on the right side, if in most rows its change beats its noise by the threshold or
+  more.
+- If in most rows its change beats its noise by any amount, and its bucket's total or a side of a
+  bit moved by the threshold, then it's listed on the right side or `crowded_buckets` isn't 0.
+- If two keys share a bucket, and each one's change beats the noise from the remaining keys by the
+  threshold or more, then `crowded_buckets` isn't 0.
+- If in most rows a key's noise is at most N, its estimate is off by at most N. It's listed only if
+  its true change, give or take N, reaches the threshold in its list's direction. So a steady key
+  isn't listed if N is under the threshold.
 - Counting two periods and subtracting them is never refused if the keys have the right size, and
   all the amounts together, ignoring their signs, come to no more than 2^62 − 1.
 
@@ -263,8 +266,7 @@ Where the proofs stop:
   claims of Stet's standard library hold, including those on sorting, SipHash and bytes.
 - They don't say how often keys share a bucket, that a listed key really occurred, or that a
   measured growth is the real trend.
-- A comparison is read by the same rules, but the laws on how far a change must outweigh its
-  neighbors are only proved for subtracting.
+- The rules about noise are only proved for subtracting, and not for comparisons.
 - Those about whole periods don't cover a sketch that was read from damaged bytes.
 
 ## What's only tested
@@ -273,6 +275,7 @@ Where the proofs stop:
   version saved still means the same. The formula's proof takes std's `splitmix.mix` as it finds it.
 - That bytes which are cut short, or have the wrong sizes or a counter out of range, are refused.
 - That a single neighbor can't hide a change that reaches the threshold without crowding its bucket.
+- That a measured growth is in lowest terms.
 - That a comparison at a growth of 1 gives the answers of subtracting.
 - That a comparison's lists, estimates and crowds match a slow model that works from the keys' own
   counts, in model.tests.
