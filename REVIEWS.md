@@ -48,3 +48,46 @@ high byte first, and the default shape unless another is given.
    12 MB. Should rows have a limit?
 7. **Another package can't compare two sketches with `==`,** though this one's tests do. It doesn't
    compile, so a user has to compare their saved bytes. Nothing promises it, and `Growth` allows it.
+
+## 2027-01-07, at 19af193
+**No bug was found.** This second review looked where the first didn't.
+
+### What I tried
+These ran in separate programs that added the package as a user would.
+- 5,000 random pairs of sketches, with keys of up to 40 bytes and numbers near 2^53 and 2^62, in
+  native, development, JavaScript and Wasm builds. Their answers, failures and saved bytes agreed.
+- 285 forged sketches, with a counter out of range, ragged lists, false dimensions, huge lengths or
+  deep nesting. All were refused, in 0.2 seconds together. 24 with counters at their limits were
+  accepted, and using them caused no panic.
+- Saving a 4.5 GB sketch, sketches inside a caller's record, several in one stream, and a rolling
+  week that was saved and read back on each of 400 days. Nothing was lost.
+- 16 tasks that sent good and refused batches to one sketch, counting and reporting on several
+  cores, combining a sketch with itself, and editing one after copying or comparing it. Batches of 2
+  stay as fast as single adds when a wide sketch is in a Map, a List, a Frozen or a shared port.
+- Upgrading a caller from b9e28f0, which had no comparisons or batches. Its saved sketch opened, its
+  calls took about as long, and its release passed.
+- Many ties. Measuring 327,680 buckets took under 20 ms, and reporting 200,000 equal movers took
+  about a second. Keys with one bit set, one bit clear or a shared prefix were found as often as
+  random ones, over 100 seeds.
+
+### For the owner to decide
+These are numbered on from the first review's, and use the same seed, keys and shape.
+
+8. **Bursty traffic skews the growth that's measured between a day and a week,** which is the use
+   that README.md shows. On day d, from 0 to 6, key n from 1 to 10,000 has 5,000 if n ≤ 3,500 and
+   n % 7 = d, and otherwise 200. Key 0 has 100,000 every day. Today repeats day 0, so all the days
+   have the same volume, yet the growth measures 1/11 and not 1/7. At a threshold of 25,000, key 0
+   is a riser at 36,363. If it falls to 60,000 today, nothing is listed. No bucket is crowded either
+   time, and seeds 2 and 3 are alike. Both lists are right at 1/7, or with 65,536 columns. This
+   follows NOTES.md, but a user is unlikely to recognize it in README.md's three warnings: no count
+   is tiny, no burst nears the threshold, and key 0's day is only four times the threshold. Should
+   README.md warn of it?
+9. **A small riser can be ranked among the largest, at the advised five columns for each mover.**
+   Keys 1 to 100 rise by 1,000,000, and keys 101 to 200 by 150. With seed 2 and a threshold of 100,
+   key 159 is listed sixth, at 1,000,150, ahead of 95 real floods. Only 95 of the 5,120 buckets are
+   crowded, about as many as in the benchmark's good result. Some small riser is shown at a million
+   or more for 46 of the seeds from 1 to 100. That follows the rule for medians. Should the advice
+   ask for more columns where the sizes and the order matter?
+10. **Two of README.md's figures are hopeful.** With 65,536 columns, a program that held one sketch
+    took 1.2 to 1.3 times the memory that the formula gives, and 1.5 times with 17-byte keys. And
+    "all of them at 1,400" held only for seed 1. Seeds 2 to 10 listed 193 to 199 of the 200.
