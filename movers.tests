@@ -155,6 +155,37 @@ test "an estimate is off by at most the median noise" (seed: u64, key: KeyNumber
   expect error.abs() <= median_noise(seed, key, events)
 }
 
+// Whether, in most rows, a key shares its bucket with at most one other key that changed.
+fn is_mostly_nearly_alone(seed: u64, shape: Shape, key: KeyNumber, changes: [Int]) -> Bool {
+  neighbors = List.filled_by(shape.rows, row => {
+    homes =
+      List.filled_by(12, n => column_of(hash_key(seed, key_of(KeyNumber(n))), row, shape.columns))
+    List.filled_by(12, n => n != key and changes[n] != 0 and homes[n] == homes[key])
+  })
+
+  2 * neighbors.count(row => row.count(is_neighbor => is_neighbor) <= 1) > shape.rows
+}
+
+test "one moving neighbor never blurs a key" (seed: u64, now: [Event], then: [Event]) {
+  shape = Shape { ..small, rows: each(1, 2, 5) }
+  (top, bottom) = each((1, 1), (1, 7), (13, 10))
+  (period, baseline) = (sketch_of(seed, now, shape), sketch_of(seed, then, shape))
+  (difference, comparison) =
+    (period.minus(baseline), period.compare(baseline, Growth.new(top, bottom)))
+  changes = List.filled_by(12, n => {
+    count_of(KeyNumber(n), now) * bottom - count_of(KeyNumber(n), then) * top
+  })
+
+  report = if top == bottom { difference.report(1) } else { comparison.report(1) }
+  for n, change in changes {
+    if not is_mostly_nearly_alone(seed, shape, KeyNumber(n), changes) { continue }
+    key = key_of(KeyNumber(n))
+    expect comparison.estimate(key) == change / bottom
+    if top == bottom { expect difference.estimate(key) == change }
+    expect (report.risers + report.fallers).all(it => it.key != key or it.change == change / bottom)
+  }
+}
+
 const empty_report = Report { risers: [], fallers: [], crowded_buckets: 0 }
 
 // All keys share its one bucket, and so hash back to it.

@@ -296,6 +296,47 @@ pub fn spare_steady_key(
   sketch.report(threshold)
 }
 
+// A key is shown with its true change if, in most rows, at most one of its neighbors changed.
+pub fn show_true_change(
+  seed: u64,
+  shape: Shape,
+  later: [Event],
+  earlier: [Event],
+  key: List<u8>,
+  threshold: Threshold,
+) -> (Int, Report) {
+  spec periods = Periods { period: later, baseline: earlier, top: 1, bottom: 1 }
+  spec change = count_of(key, later) - count_of(key, earlier)
+
+  proved require key.size == shape.key_size, periods.is_mostly_nearly_alone(seed, shape, key)
+  claim if is_ordinary(shape, later + earlier) { succeeds }
+  claim if succeeds { result.0 == change and only_shows(result.1, key, change) }
+
+  sketch = difference_of(seed, shape, later, earlier)
+  (sketch.estimate(key), sketch.report(threshold))
+}
+
+// The same holds in a comparison, where the true change is rounded toward zero.
+pub fn show_true_compared_change(
+  seed: u64,
+  shape: Shape,
+  period: [Event],
+  baseline: [Event],
+  growth: Growth,
+  key: List<u8>,
+  threshold: Threshold,
+) -> (Int, Report) {
+  spec periods = Periods { period, baseline, top: growth.numerator, bottom: growth.denominator }
+  spec change = periods.change_of(key) / growth.denominator
+
+  proved require key.size == shape.key_size, periods.is_mostly_nearly_alone(seed, shape, key)
+  claim if succeeds { result.0 == change and only_shows(result.1, key, change) }
+
+  (now, then) = (sketch_of(seed, shape, period), sketch_of(seed, shape, baseline))
+  comparison = now.compare(then, growth)
+  (comparison.estimate(key), comparison.report(threshold))
+}
+
 // Whether every key's count is its baseline count times the growth.
 spec fn is_in_proportion(period: [Event], baseline: [Event], growth: Growth) -> Bool {
   every key: List<u8> {
@@ -388,6 +429,48 @@ pub fn batches_match_single_adds(start: Sketch, batches: [List<Entry>]) -> Bool 
 // Saving a sketch loses nothing.
 pub proof fn saved_sketch_reads_back(sketch: Sketch) {
   claim bytes.try_decode<Sketch>(bytes.encode(sketch)) == sketch
+}
+
+// Two periods to compare at a growth of `top / bottom`. Subtracting is a growth of 1.
+spec data Periods { period: List<Event>, baseline: List<Event>, top: Int, bottom: Int }
+
+// A key's true change, times `bottom`.
+spec fn Periods.change_of(self, key: [u8]) -> Int {
+  count_of(key, @period) * @bottom - count_of(key, @baseline) * @top
+}
+
+// Whether, in a key's bucket, nothing changed but for that key and `other`, which may be the same.
+spec fn Periods.is_only_neighbor(
+  self,
+  seed: u64,
+  shape: Shape,
+  key: [u8],
+  other: [u8],
+  row: Int,
+) -> Bool {
+  0 <= row < shape.rows and other.size == key.size and every third: List<u8> {
+    if third != key
+        and third != other
+        and home(seed, shape, third, row) == home(seed, shape, key, row) {
+      @change_of(third) == 0
+    }
+  }
+}
+
+// Whether a key shares its bucket with at most one other key that changed.
+spec fn Periods.is_nearly_alone(self, seed: u64, shape: Shape, key: [u8], row: Int) -> Bool {
+  any other: List<u8> { @is_only_neighbor(seed, shape, key, other, row) }
+}
+
+spec fn Periods.is_mostly_nearly_alone(self, seed: u64, shape: Shape, key: [u8]) -> Bool {
+  2 * range_list(0, shape.rows).count(row => @is_nearly_alone(seed, shape, key, row)) > shape.rows
+}
+
+// Whether a report gives this change for the key, if it lists it at all.
+spec fn only_shows(report: Report, key: [u8], change: Int) -> Bool {
+  every mover in report.risers + report.fallers {
+    if mover.key == key { mover.change == change }
+  }
 }
 
 spec fn is_mostly_within(seed: u64, shape: Shape, net: [Event], key: [u8], error: Int) -> Bool {
