@@ -35,11 +35,15 @@ None.
     however I split the entries into batches.
 13. A batch is accepted exactly when its entries would all be accepted one at a time, in order. If
     they wouldn't, the failure is about the first one that wouldn't be.
+14. If in most rows a key shares its bucket with at most one other key that changed, its estimate is
+    its true change, rounded toward zero in a comparison.
+15. A listed change reaches the threshold in its list's direction, and an estimate is off by no more
+    than its neighbors moved in most rows. A comparison's rounding comes on top of that.
 
 ## Other rules
 - Movers with equal changes are listed in the order of their keys' bytes.
 - With an even number of rows, exactly half isn't a majority, and an estimate is the number nearest
-  to zero between the middle two totals.
+  to zero between the middle two figures.
 - If both the seeds and the shapes differ, the failure names the seeds. It never prints them.
 - A key's buckets depend only on the seed and the shape, on every machine. Saved sketches rely on
   that, so the hash can't change.

@@ -153,11 +153,26 @@ Each row hashes a key to one bucket, which keeps a total and a counter for each 
 every bit splits the total into two sides, and the side that moved further gives that bit of the
 key. The key is reported if it hashes back to that bucket, and more than half of the rows support
 it: their total, and the key's side of every bit, moved by the threshold or more in the same
-direction. Its estimate is the median of its buckets' totals.
+direction.
 
 A bucket is *crowded* if its total or a side of a bit moved by the threshold, and no one key
 accounts for that: a bit is tied, both sides of a bit reached the threshold, or the key that it
 spells doesn't hash back or isn't supported there.
+
+Estimates and listed changes follow one rule, in sketches and in comparisons:
+1. In a key's bucket, each bit has the key's own side and the other side. Take the bit whose other
+   side is furthest from zero. In a tie, take the earliest byte, and then its lowest bit.
+2. That row's *figure* is the key's own side of that bit.
+3. The estimate is the median of the rows' figures. With an even number of rows, it's the number
+   nearest to zero between the middle two. A comparison works in exact fractions, and then rounds
+   toward zero.
+
+So an estimate is exact if, in most rows, at most one other key in its bucket changed, however far
+that one moved. **Two or more moving neighbors can still blur a key.** In one column, if key 1 rises
+by a million and key 2 falls by 150, then key 3, which never occurred, is estimated at −150.
+
+A side is a total less a counter, so an estimate can reach twice 2^62 − 1, either way, and is shown
+in full. A mover's `change` is an `Estimate`, which may not fit in a `Count`.
 
 ## Choosing the numbers
 - **The results are candidates.** With too few columns, a sketch can give a wrong estimate or a key
@@ -186,10 +201,10 @@ by up to 10, and reports with a threshold of 1,000. The times are from a shared 
 
 | Columns | Found | False | Median error | Crowded | `add` | `minus` and `report` |
 |-:|-:|-:|-:|-:|-:|-:|
-| 64 | 41 | 0 | 3,123 | 306 of 320 | 0.2 µs | under 1 ms |
-| 256 | 181 | 0 | 302 | 242 of 1,280 | 0.2 µs | 1 ms |
-| 1,024 | 200 | 0 | 73 | 81 of 5,120 | 0.2 to 0.4 µs | 3 to 5 ms |
-| 4,096 | 200 | 0 | 37 | 20 of 20,480 | 0.5 to 1.4 µs | 12 to 25 ms |
+| 64 | 41 | 0 | 672 | 306 of 320 | 0.1 µs | under 1 ms |
+| 256 | 181 | 0 | 252 | 242 of 1,280 | 0.1 µs | under 1 ms |
+| 1,024 | 200 | 0 | 126 | 81 of 5,120 | 0.2 µs | 2 ms |
+| 4,096 | 200 | 0 | 51 | 20 of 20,480 | 0.5 µs | 8 ms |
 
 It then plants the same changes in a period where every key also grew by 30%, with 1,024 columns.
 Measuring takes under 1 ms, and gives 1.2999995.
@@ -197,7 +212,7 @@ Measuring takes under 1 ms, and gives 1.2999995.
 | Calls | Found | False | Median error | Crowded | Time |
 |-|-:|-:|-:|-:|-:|
 | `minus` and `report` | 0 | 3 | | 5,120 of 5,120 | |
-| `compare` and `report` | 200 | 0 | 74 | 81 of 5,120 | 9 to 12 ms |
+| `compare` and `report` | 200 | 0 | 125 | 81 of 5,120 | 3 ms |
 
 ## Saved sketches
 Reading checks that the bytes are well formed, that the numbers of rows, buckets and counters match
@@ -215,9 +230,8 @@ Of every sketch:
   that bucket, and most rows support it. The number of crowded buckets is exact.
 - No key is listed twice, or as both a riser and a faller. Each list begins with its largest change,
   and equal changes are in the order of their keys' bytes.
-- An estimate is the median of the key's bucket totals. With an even number of rows, it's the number
-  nearest to zero between the middle two. A mover's `change` is that estimate, and reaches the
-  threshold in its list's direction.
+- An estimate is the median of the rows' figures, by the rule under "How it works", ties included. A
+  mover's `change` is that estimate, and reaches the threshold in its list's direction.
 - Sketches with different seeds or shapes are never combined. If both differ, the failure names the
   seeds.
 - No counter wraps around. `add`, `minus`, `plus` and `estimate` fail only for a key of the wrong
@@ -234,8 +248,10 @@ Of every comparison and growth:
 - `Growth.new` returns the fraction that it was given, in lowest terms.
 - Each of a comparison's counters is exactly the period's, less the growth times the baseline's.
 - A sketch's rules for listing keys and counting crowded buckets hold of those exact fractions, so
-  rounding decides neither. An estimate is the exact median, rounded toward zero, and sets the
-  lists' order.
+  rounding decides neither. An estimate is the median of the exact figures, rounded toward zero, and
+  sets the lists' order.
+- If in most rows a key shares its bucket with at most one other key that changed, its estimate and
+  any change that's listed for it are its true change, rounded toward zero.
 - `compare` fails with `Overflow` exactly when the change in some counter passes ±(2^62 − 1), and
   no number wraps around on the way.
 - A measured growth is the median growth of the buckets whose baseline total is above zero, or the
@@ -255,6 +271,8 @@ changes in its bucket, ignoring their signs:
   bit moved by the threshold, then it's listed on the right side or `crowded_buckets` isn't 0.
 - If two keys share a bucket, and each one's change beats the noise from the remaining keys by the
   threshold or more, then `crowded_buckets` isn't 0.
+- If in most rows a key shares its bucket with at most one other key that changed, its estimate and
+  any change that's listed for it are its true change.
 - If in most rows a key's noise is at most N, its estimate is off by at most N. It's listed only if
   its true change, give or take N, reaches the threshold in its list's direction. So a steady key
   isn't listed if N is under the threshold.
@@ -267,7 +285,7 @@ Where the proofs stop:
 - They don't say how often keys share a bucket, that a listed key really occurred, or that a
   measured growth is the real trend.
 - The rules about noise are only proved for subtracting, and not for comparisons.
-- Those about whole periods don't cover a sketch that was read from damaged bytes.
+- Those about keys' true counts and changes don't cover a sketch that was read from damaged bytes.
 
 ## What's only tested
 - That the hash spreads keys evenly, and so how often movers are found in realistic traffic.
@@ -278,7 +296,7 @@ Where the proofs stop:
 - That a measured growth is in lowest terms.
 - That a comparison at a growth of 1 gives the answers of subtracting.
 - That a comparison's lists, estimates and crowds match a slow model that works from the keys' own
-  counts, in model.tests.
+  counts, in model.tests, and that its estimates are within the noise before they're rounded.
 - That a batch is about as fast as single adds. test/batch_speed.stet prints the times, for batches
   of 2, 3 and 100,000 and up to 65,536 columns, and fails only if a batch is several times slower.
 - The failures' messages, and the sizes that `WrongKeySize` gives for an estimate.

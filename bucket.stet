@@ -7,6 +7,9 @@ pub const max_count = (1 << 62) - 1
 
 pub type Count = Int where -max_count <= it <= max_count
 
+// One side of a bit is a total less a counter, so it can go twice as far as a Count.
+pub type Estimate = Int where -2 * max_count <= it <= 2 * max_count
+
 pub table Sign | factor: Int {
   plus         | 1
   minus        | -1
@@ -126,6 +129,15 @@ internal trait Counters {
       if change != 0 { goes_as_far(result, change) == @total_reaches(change) }
     }
 
+  // A side is rounded in the same way.
+  rounded_side(self, at: Int, bit: Bit, value: Bool) -> Estimate uses nothing
+    proved require 0 <= at < @key_size()
+    claim every change: Int {
+      if change != 0 {
+        goes_as_far(result, change) == @side_reaches(at, bit, value, change)
+      }
+    }
+
   // The claims are about these: a counter's value is `counter(part) / denominator()`.
   spec counter(self, part: Part) -> Int
   spec denominator(self) -> Int
@@ -142,6 +154,7 @@ pub Bucket is Counters {
   }
 
   fn moved(self, at: Int, bit: Bit, value: Bool) -> Int { @side(at, bit, value).abs() }
+  fn rounded_side(self, at: Int, bit: Bit, value: Bool) -> Estimate { @side(at, bit, value) }
 
   spec fn counter(self, part: Part) -> Int {
     match part {
@@ -171,6 +184,47 @@ internal fn Counters.supports(self, key: [u8], change: Int) -> Bool {
 
 fn reaches<N: Number>(count: N, change: N) -> Bool {
   if change > 0 { count >= change } else { count <= change }
+}
+
+// What this bucket says of a key's change: the key's own side of its clearest bit, rounded.
+internal fn Counters.figure(self, key: [u8]) -> Estimate {
+  require key.size == @key_size(), key.size > 0
+  claim every change: Int {
+    if change != 0 { goes_as_far(result, change) == @figure_reaches(key, change) }
+  }
+
+  (at, bit) = @clearest_bit(key)
+  @rounded_side(at, bit, has_bit(key[at], bit))
+}
+
+// Finds the bit whose other side is furthest from zero, since that parts the key from the most of
+// its neighbors' change. A tie goes to the earliest byte, and then to its lowest bit.
+fn Counters.clearest_bit(self, key: [u8]) -> (Size, Bit) {
+  require key.size > 0
+  proved require key.size == @key_size()
+  claim @is_clearest(key, result.0, result.1)
+
+  var clearest: (Size, Bit) = (0, 0)
+  var furthest = @moved(0, 0, not has_bit(key[0], 0))
+  for at, byte in key {
+    invariant clearest.0 < key.size
+      and furthest == @moved(clearest.0, clearest.1, not is_set(key[clearest.0], clearest.1))
+    invariant @is_clearest_before(key, clearest.0, clearest.1, 8 * at)
+
+    for bit in 0..8 {
+      invariant clearest.0 < key.size
+        and furthest == @moved(clearest.0, clearest.1, not is_set(key[clearest.0], clearest.1))
+      invariant @is_clearest_before(key, clearest.0, clearest.1, 8 * at + bit)
+
+      other_side = @moved(at, bit, not has_bit(byte, bit))
+      if other_side > furthest {
+        clearest = (at, bit)
+        furthest = other_side
+      }
+    }
+  }
+
+  clearest
 }
 
 // Whether nothing here moved as far as the threshold. The total alone can't say, since a riser and
@@ -301,6 +355,44 @@ internal spec fn Counters.total_reaches(self, change: Int) -> Bool {
   goes_as_far(@counter(:total), change * @denominator())
 }
 
+internal spec fn Counters.side_reaches(self, at: Size, bit: Bit, value: Bool, change: Int) -> Bool {
+  goes_as_far(@total_where(at, bit, value), change * @denominator())
+}
+
+// How far from zero the side of a bit is that a key isn't on.
+internal spec fn Counters.moved_apart(self, key: [u8], at: Size, bit: Bit) -> Int {
+  if at < key.size { @total_where(at, bit, not is_set(key[at], bit)).abs() } else { 0 }
+}
+
+// Whether a bit's other side is further from zero than every earlier bit's, and as far as the rest.
+internal spec fn Counters.is_clearest(self, key: [u8], at: Size, bit: Bit) -> Bool {
+  @is_clearest_before(key, at, bit, 8 * key.size)
+}
+
+// The same, but of the later bits it only looks at those among the key's first `end`.
+spec fn Counters.is_clearest_before(self, key: [u8], at: Size, bit: Bit, end: Int) -> Bool {
+  at < key.size and every a in 0..key.size {
+    every b in 0..8 {
+      if 8 * a + b < 8 * at + bit {
+        @moved_apart(key, a, b) < @moved_apart(key, at, bit)
+      } else if 8 * a + b < end {
+        @moved_apart(key, a, b) <= @moved_apart(key, at, bit)
+      }
+    }
+  }
+}
+
+// Whether the key's own side of its clearest bit goes as far as a change, before any rounding.
+internal spec fn Counters.figure_reaches(self, key: [u8], change: Int) -> Bool {
+  opaque
+
+  any at in 0..key.size {
+    any bit in 0..8 {
+      @is_clearest(key, at, bit) and @side_reaches(at, bit, is_set(key[at], bit), change)
+    }
+  }
+}
+
 internal spec fn Counters.backs(self, key: [u8], change: Int) -> Bool {
   @total_reaches(change) and every at in 0..key.size {
     every bit in 0..8 {
@@ -341,6 +433,79 @@ internal spec fn Counters.spells_byte(self, at: Size, byte: u8) -> Bool {
     @total_where(at, bit, is_set(byte, bit)).abs()
       > @total_where(at, bit, not is_set(byte, bit)).abs()
   }
+}
+
+// Some bit is the clearest, so a figure goes as far as all of the key's own sides do, and no
+// further than one of them does.
+internal proof fn figure_is_an_own_side<B: Counters>(it: B, key: [u8], change: Int) {
+  require key.size == it.key_size(), key.size > 0
+  claim if it.backs(key, change) { it.figure_reaches(key, change) }
+  claim any at in 0..key.size {
+    any bit in 0..8 {
+      it.is_clearest(key, at, bit)
+        and it.figure_reaches(key, change) == it.side_reaches(at, bit, is_set(key[at], bit), change)
+    }
+  }
+
+  some_bit_is_clearest(it, key, 8 * key.size)
+}
+
+proof fn some_bit_is_clearest<B: Counters>(it: B, key: [u8], end: Int) {
+  require key.size > 0, 0 <= end <= 8 * key.size
+  claim any at in 0..key.size {
+    any bit in 0..8 { it.is_clearest_before(key, at, bit, end) }
+  }
+
+  decreases end
+
+  if end == 0 {
+    prove it.is_clearest_before(key, 0, 0, end)
+  } else {
+    // Either the clearest bit so far still is, or the new one is.
+    some_bit_is_clearest(it, key, end - 1)
+    prove every at in 0..key.size {
+      every bit in 0..8 {
+        if it.is_clearest_before(key, at, bit, end - 1) {
+          it.is_clearest_before(key, at, bit, end)
+            or it.is_clearest_before(key, (end - 1) / 8, (end - 1) % 8, end)
+        }
+      }
+    }
+  }
+}
+
+// If a bucket holds just a key's change and one neighbor's, the clearest bit parts the two.
+internal proof fn one_neighbor_is_parted<B: Counters>(
+  it: B,
+  key: [u8],
+  own: Int,
+  neighbor: [u8],
+  theirs: Int,
+  change: Int,
+) {
+  require key.size == it.key_size(), key.size > 0, neighbor.size == key.size
+  require neighbor != key or theirs == 0
+  require every part: Part {
+    it.counter(part)
+      == (if feeds(key, part) { own } else { 0 }) + if feeds(neighbor, part) { theirs } else { 0 }
+  }
+
+  claim it.figure_reaches(key, change) == goes_as_far(own, change * it.denominator())
+
+  prove every at in 0..key.size {
+    every bit in 0..8 {
+      is_parted = is_set(key[at], bit) != is_set(neighbor[at], bit)
+      it.moved_apart(key, at, bit) == (if is_parted { theirs.abs() } else { 0 })
+        and it.total_where(at, bit, is_set(key[at], bit))
+          == own + if is_parted { 0 } else { theirs }
+    }
+  } by {
+    prove it.counter(:total) == own + theirs
+    prove feeds(key, :ones(at, bit)) == is_set(key[at], bit)
+  }
+
+  keys_part(key, neighbor)
+  figure_is_an_own_side(it, key, change)
 }
 
 // Two keys are on opposite sides of some bit.

@@ -1,6 +1,6 @@
 // One bucket of a comparison, whose counters are exact fractions.
 
-import ./bucket { Bit, Bucket, Count, Counters, Part, max_count }
+import ./bucket { Bit, Bucket, Count, Counters, Estimate, Part, max_count }
 import ./growth { Growth, Term }
 
 // A count times a term. The difference of any two fits in an i128.
@@ -9,6 +9,9 @@ type Numerator = i128 where -(1 << 124) < it < 1 << 124
 // These are a Bucket's counters, each times the denominator.
 pub type FractionBucket { scale: Term, total: Numerator, ones: List<[Numerator; 8]> }
   claim is_in_range(@total, @scale)
+  claim every counters in @ones {
+    every counter in counters { is_in_range(counter, @scale) }
+  }
 
 // Subtracts the baseline's counters, times the growth, from the period's. Returns none on an
 // overflow.
@@ -59,6 +62,10 @@ pub FractionBucket is Counters {
   }
 
   fn moved(self, at: Int, bit: Bit, value: Bool) -> i128 { @side(at, bit, value).abs() }
+
+  fn rounded_side(self, at: Int, bit: Bit, value: Bool) -> Estimate {
+    Estimate(@side(at, bit, value) / @scale)
+  }
 
   spec fn counter(self, part: Part) -> Int {
     match part {

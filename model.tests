@@ -99,9 +99,16 @@ fn Model.is_crowded(self, keys: [Int], threshold: Int) -> Bool {
   @has_moved(keys, threshold) and (not is_read or @loud_sides(keys, threshold).has(2))
 }
 
+// The key's own side of the lowest bit whose other side is furthest from zero.
+fn Model.figure(self, keys: [Int], key: Int) -> i128 {
+  others = bits.map(bit => @side(keys, bit, 1 - ((key >> bit) & 1)).abs())
+  bit = others.find_where(other => others.all(it => it <= other)) else panic("one is the furthest")
+  @side(keys, bit, (key >> bit) & 1)
+}
+
 fn Model.estimate(self, key: Int) -> Int {
-  totals = @world.neighbors(key).map(keys => @total(keys)).sorted()
-  Int(i128(0).clamp(totals[(totals.size - 1) / 2], totals[totals.size / 2]) / @one)
+  figures = @world.neighbors(key).map(keys => @figure(keys, key)).sorted()
+  Int(i128(0).clamp(figures[(figures.size - 1) / 2], figures[figures.size / 2]) / @one)
 }
 
 fn Model.movers(self, sign: Int, threshold: Int) -> List<Mover> {
@@ -156,6 +163,22 @@ test "a comparison agrees with the model" {
   near = max(model.estimate(rng.below(8)).abs(), 1)
   for threshold in [1, 2, Int.max_value(), near, near + 1] {
     expect comparison.report(threshold) == model.report(threshold)
+  }
+}
+
+test "a comparison's estimate is off by no more than the neighbors moved, before it's rounded" {
+  var rng = random.new(u64(each(0..200)))
+  world = random_world(edit rng, each(5, 1000))
+  (top, bottom) = (rng.between(1, 30), rng.between(1, 30))
+  model = model_of(world, top, bottom)
+  comparison =
+    world.sketch_of(world.period).compare(world.sketch_of(world.baseline), Growth.new(top, bottom))
+  for key, change in model.changes {
+    noises =
+      world.neighbors(key).map(keys => keys.sum(it => model.changes[it].abs()) - change.abs())
+    noise = noises.sorted()[noises.size / 2]
+    estimate = comparison.estimate([u8(key)])
+    expect (change - noise) / bottom <= estimate <= (change + noise) / bottom
   }
 }
 

@@ -15,6 +15,9 @@ pub type Count = bucket.Count
 // No amount or counter can be further from zero than this, which is 2^62 - 1.
 pub const max_count = bucket.max_count
 
+// An estimated change can be up to twice `max_count` from zero.
+pub type Estimate = bucket.Estimate
+
 pub type Threshold = Int where it >= 1
 pub type Dimension = Size where it >= 1
 
@@ -47,7 +50,7 @@ pub type Comparison { seed: u64, shape: Shape, rows: List<List<FractionBucket>> 
 pub data Entry { key: List<u8>, amount: Int }
 
 // The change is an estimate. It's positive for a riser, and negative for a faller.
-pub data Mover { key: List<u8>, change: Count }
+pub data Mover { key: List<u8>, change: Estimate }
 
 // Each list begins with its largest change. Crowded buckets, which are counted over all the rows,
 // may hide movers that aren't listed.
@@ -318,13 +321,14 @@ pub fn Sketch.measure_growth(self, baseline: Sketch) -> Growth fails Mismatch | 
   median_growth(ratios) else fail NoMeasurableGrowth {}
 }
 
-// Estimates any key's change, whether or not it would be reported. Its neighbors' changes blur it.
+// Estimates any key's change, whether or not it would be reported. It's exact if, in most rows, at
+// most one other key in its bucket changed. Two or more can blur it.
 pub fn Sketch.estimate(self, key: [u8]) -> Int fails WrongKeySize {
   claim fails == (key.size != @shape.key_size)
   claim if succeeds { @grid().is_estimate(key, result) }
 
   check_size(key, @shape)
-  @grid().median_total(key)
+  @grid().median_figure(key)
 }
 
 // Finds the keys whose counts seem to have changed by at least the threshold.
@@ -340,7 +344,7 @@ pub fn Comparison.estimate(self, key: [u8]) -> Int fails WrongKeySize {
   claim if succeeds { @grid().is_estimate(key, result) }
 
   check_size(key, @shape)
-  @grid().median_total(key)
+  @grid().median_figure(key)
 }
 
 // Finds the keys that seem to have moved against the trend by at least the threshold, in the
@@ -455,11 +459,11 @@ fn Grid.movers_among(self, candidates: Set<List<u8>>, change: Int) -> List<Mover
       if not _rest.has(k) and @has_majority(k, change) { lists(movers, k) }
     }
 
-    prove if @has_majority(key, change) { @most_totals_reach(key, change) } by {
-      support_moves_totals(self, key, change)
+    prove if @has_majority(key, change) { @most_figures_reach(key, change) } by {
+      support_moves_figures(self, key, change)
     }
 
-    if @is_supported(key, change) { movers.push(Mover { key, change: @median_total(key) }) }
+    if @is_supported(key, change) { movers.push(Mover { key, change: @median_figure(key) }) }
   }
 
   movers.sorted_by(mover => (-mover.change.abs(), mover.key[..]))
@@ -480,41 +484,52 @@ fn Grid.is_supported(self, key: [u8], change: Int) -> Bool {
   supporters > @shape.rows / 2
 }
 
-fn Grid.median_total(self, key: [u8]) -> Count {
+fn Grid.median_figure(self, key: [u8]) -> Estimate {
+  require key.size == @shape.key_size
   claim @is_estimate(key, result)
 
   hash = hash_key(@seed, key)
-  median(
-    List.filled_by(
-      @shape.rows,
-      row => @rows[row][column_of(hash, row, @shape.columns)].rounded_total(),
-    )
-  )
+  figures =
+    List.filled_by(@shape.rows, row => @rows[row][column_of(hash, row, @shape.columns)].figure(key))
+  prove every change: Int {
+    if change != 0 {
+      figures.count(figure => goes_as_far(figure, change))
+        == range_list(0, @shape.rows).count(row => @figure_reaches(row, key, change))
+    }
+  } by {
+    prove every row in 0..@shape.rows {
+      goes_as_far(figures[row], change) == @figure_reaches(row, key, change)
+    }
+
+    counts_agree(figures, change, row => @figure_reaches(row, key, change))
+  }
+
+  median(figures)
 }
 
-// With an even number of totals, this is the number nearest to zero between the middle two.
-fn median(totals: [Count]) -> Count {
-  require totals.size > 0
+// With an even number of figures, this is the number nearest to zero between the middle two.
+fn median(figures: [Estimate]) -> Estimate {
+  require figures.size > 0
   claim every change: Int {
     if change != 0 {
       goes_as_far(result, change)
-        == (2 * totals.count(total => goes_as_far(total, change)) > totals.size)
+        == (2 * figures.count(figure => goes_as_far(figure, change)) > figures.size)
     }
   }
 
-  sorted = totals.sorted()
-  (low, high) = (sorted[(totals.size - 1) / 2], sorted[totals.size / 2])
+  sorted = figures.sorted()
+  (low, high) = (sorted[(figures.size - 1) / 2], sorted[figures.size / 2])
   prove every change: Int {
     if change != 0 {
       goes_as_far(if change > 0 { low } else { high }, change)
-        == (2 * totals.count(total => goes_as_far(total, change)) > totals.size)
+        == (2 * figures.count(figure => goes_as_far(figure, change)) > figures.size)
     }
   } by {
-    // Sorting doesn't change how many totals reach the change, and the middle two then decide it.
-    prove totals.count(total => goes_as_far(total, change))
-      == sorted.count(total => goes_as_far(total, change))
-    rank_bounds_count(sorted, (totals.size - 1) / 2, change)
-    rank_bounds_count(sorted, totals.size / 2, change)
+    // Sorting doesn't change how many figures reach the change, and the middle two then decide it.
+    prove figures.count(figure => goes_as_far(figure, change))
+      == sorted.count(figure => goes_as_far(figure, change))
+    rank_bounds_count(sorted, (figures.size - 1) / 2, change)
+    rank_bounds_count(sorted, figures.size / 2, change)
   }
 
   if low > 0 { low } else if high < 0 { high } else { 0 }
@@ -707,21 +722,32 @@ internal spec fn Grid.has_majority(self, key: [u8], change: Int) -> Bool {
   2 * range_list(0, @shape.rows).count(row => @is_backed_in(row, key, change)) > @shape.rows
 }
 
-// Whether the exact total of a key's bucket in one row goes as far as a change.
-internal spec fn Grid.total_reaches(self, row: Int, key: [u8], change: Int) -> Bool {
-  0 <= row < @rows.size and @rows[row][home(@seed, @shape, key, row)].total_reaches(change)
+// Whether a key's exact figure in one row goes as far as a change.
+internal spec fn Grid.figure_reaches(self, row: Int, key: [u8], change: Int) -> Bool {
+  0 <= row < @rows.size and @rows[row][home(@seed, @shape, key, row)].figure_reaches(key, change)
 }
 
-internal spec fn Grid.most_totals_reach(self, key: [u8], change: Int) -> Bool {
-  2 * range_list(0, @shape.rows).count(row => @total_reaches(row, key, change)) > @shape.rows
+// Whether that figure, rounded toward zero, is the change.
+internal spec fn Grid.figure_rounds_to(self, row: Int, key: [u8], change: Int) -> Bool {
+  every goal: Int {
+    if goal != 0 { @figure_reaches(row, key, goal) == goes_as_far(change, goal) }
+  }
 }
 
-// An estimate goes exactly as far from zero as more than half of the key's totals do. That's their
+internal spec fn Grid.most_figures_round_to(self, key: [u8], change: Int) -> Bool {
+  2 * range_list(0, @shape.rows).count(row => @figure_rounds_to(row, key, change)) > @shape.rows
+}
+
+internal spec fn Grid.most_figures_reach(self, key: [u8], change: Int) -> Bool {
+  2 * range_list(0, @shape.rows).count(row => @figure_reaches(row, key, change)) > @shape.rows
+}
+
+// An estimate goes exactly as far from zero as more than half of the key's figures do. That's their
 // median, or for an even number of rows, the number nearest to zero between the middle two.
 internal spec fn Grid.is_estimate(self, key: [u8], estimate: Int) -> Bool {
   every change: Int {
     if change != 0 {
-      goes_as_far(estimate, change) == @most_totals_reach(key, change)
+      goes_as_far(estimate, change) == @most_figures_reach(key, change)
     }
   }
 }
@@ -761,6 +787,12 @@ internal proof fn counters_decide(a: Sketch, b: Sketch) {
 }
 
 internal spec fn Sketch.bucket_at(self, row: Int, column: Int) -> Bucket {
+  require 0 <= row < @shape.rows, 0 <= column < @shape.columns
+
+  @rows[row][column]
+}
+
+internal spec fn Comparison.bucket_at(self, row: Int, column: Int) -> FractionBucket {
   require 0 <= row < @shape.rows, 0 <= column < @shape.columns
 
   @rows[row][column]
@@ -935,19 +967,77 @@ proof fn limit_covers_buckets(sketch: Sketch, limit: Int) {
   }
 }
 
-// In a sorted list, the totals that reach a change are all at one end.
-proof fn rank_bounds_count(sorted: [Count], rank: Int, change: Int) {
+// In a sorted list, the figures that reach a change are all at one end.
+proof fn rank_bounds_count(sorted: [Estimate], rank: Int, change: Int) {
   require 0 <= rank < sorted.size, sorted.sorted((a, b) => a < b)
 
-  spec reached = sorted.count(total => goes_as_far(total, change))
+  spec reached = sorted.count(figure => goes_as_far(figure, change))
   claim if change > 0 { (sorted[rank] >= change) == (reached >= sorted.size - rank) }
   claim if change < 0 { (sorted[rank] <= change) == (reached > rank) }
 
-  count_join(sorted[..rank], sorted[rank..], total => goes_as_far(total, change))
-  count_join(sorted[..rank + 1], sorted[rank + 1..], total => goes_as_far(total, change))
+  count_join(sorted[..rank], sorted[rank..], figure => goes_as_far(figure, change))
+  count_join(sorted[..rank + 1], sorted[rank + 1..], figure => goes_as_far(figure, change))
 }
 
-// A row that supports a change has a total that reaches it.
-proof fn support_moves_totals<B: Counters>(grid: Grid<B>, key: [u8], change: Int) {
-  claim if grid.has_majority(key, change) { grid.most_totals_reach(key, change) }
+proof fn counts_agree(figures: [Estimate], change: Int, reaches: fn(Int) -> Bool) {
+  require every row in 0..figures.size { goes_as_far(figures[row], change) == reaches(row) }
+  claim figures.count(figure => goes_as_far(figure, change))
+    == range_list(0, figures.size).count(reaches)
+}
+
+internal proof fn count_grows(rows: [Int], narrow: fn(Int) -> Bool, wide: fn(Int) -> Bool) {
+  require every row in rows {
+    if narrow(row) { wide(row) }
+  }
+
+  claim rows.count(narrow) <= rows.count(wide)
+
+  if rows.size > 0 { count_grows(rows[..rows.size - 1], narrow, wide) }
+}
+
+// A row that supports a change has a figure that reaches it.
+proof fn support_moves_figures<B: Counters>(grid: Grid<B>, key: [u8], change: Int) {
+  require key.size == grid.shape.key_size
+  claim if grid.has_majority(key, change) { grid.most_figures_reach(key, change) }
+
+  prove every row in 0..grid.shape.rows {
+    if grid.is_backed_in(row, key, change) { grid.figure_reaches(row, key, change) }
+  } by {
+    bucket.figure_is_an_own_side(grid.rows[row][home(grid.seed, grid.shape, key, row)], key, change)
+  }
+
+  count_grows(
+    range_list(0, grid.shape.rows),
+    row => grid.is_backed_in(row, key, change),
+    row => grid.figure_reaches(row, key, change),
+  )
+}
+
+// If most rows' figures round to the same change, that's the estimate.
+internal proof fn majority_decides<B: Counters>(grid: Grid<B>, key: [u8], change: Int) {
+  require grid.most_figures_round_to(key, change)
+  claim every estimate: Estimate {
+    if grid.is_estimate(key, estimate) { estimate == change }
+  } by {
+    rows = range_list(0, grid.shape.rows)
+    if change != 0 {
+      // No estimate reaches the ends of an Int, so that rules out a change beyond them too.
+      goal = max(Int.min_value(), min(change, Int.max_value()))
+      count_grows(
+        rows,
+        row => grid.figure_rounds_to(row, key, change),
+        row => grid.figure_reaches(row, key, goal),
+      )
+      prove grid.most_figures_reach(key, goal)
+    }
+
+    if estimate != 0 {
+      prove grid.most_figures_reach(key, estimate)
+      counts_overlap(
+        rows,
+        row => grid.figure_rounds_to(row, key, change),
+        row => grid.figure_reaches(row, key, estimate),
+      )
+    }
+  }
 }

@@ -252,7 +252,7 @@ test "a bucket is crowded if a neighbor takes away its key's support" {
 test "two neighbors can hold all of a mover's counters under the threshold" {
   sketch = sketch_with(single_bucket, [mover("a0", 100), mover("a1", -1), mover("a2", -1)])
   expect sketch.report(100) == empty_report
-  expect sketch.report(98) == Report { ..empty_report, risers: [mover("a0", 98)] }
+  expect sketch.report(98) == Report { ..empty_report, risers: [mover("a0", 99)] }
 }
 
 // README.md warns of this. No reader could do better, since every counter is zero.
@@ -267,8 +267,8 @@ test "changes that cancel on both sides of every bit leave no trace in a bucket"
 test "a bucket that's read is still crowded if it hides a second mover" {
   sketch = sketch_with(single_bucket, [mover("up", 5000), mover("me", 200)])
   expect sketch.report(200)
-    == Report { risers: [mover("up", 5200)], fallers: [], crowded_buckets: 1 }
-  expect sketch.report(201) == Report { ..empty_report, risers: [mover("up", 5200)] }
+    == Report { risers: [mover("up", 5000)], fallers: [], crowded_buckets: 1 }
+  expect sketch.report(201) == Report { ..empty_report, risers: [mover("up", 5000)] }
 }
 
 // Rule 8 leaves this out. Counting the first bucket would mean counting the second too.
@@ -276,7 +276,7 @@ test "a third key can make a hidden mover look like a change under the threshold
   hidden = sketch_with(single_bucket, [mover("a0", 5000), mover("a1", 200), mover("a3", -1)])
   harmless = sketch_with(single_bucket, [mover("a0", 5001), mover("a1", 199), mover("a2", -1)])
   expect hidden == harmless
-  expect hidden.report(200) == Report { ..empty_report, risers: [mover("a0", 5199)] }
+  expect hidden.report(200) == Report { ..empty_report, risers: [mover("a0", 5000)] }
 }
 
 test "a key that doesn't hash back isn't reported, even if its own bucket supports it" {
@@ -333,7 +333,7 @@ test "a listed key moved that way, to within the noise" (seed: u64, events: [Eve
 // README.md warns of this. Each of the three keys has two of the fourth's bits.
 test "small changes in one bucket can spell a key that never occurred" {
   sketch = sketch_with(single_bucket, [mover("a3", 60), mover("a5", 60), mover("a6", 60)])
-  expect sketch.report(100) == Report { ..empty_report, risers: [mover("a7", 180)] }
+  expect sketch.report(100) == Report { ..empty_report, risers: [mover("a7", 120)] }
 }
 
 test "a lower threshold never drops a mover" (seed: u64, events: [Event], threshold: Threshold) {

@@ -1,11 +1,11 @@
 // Laws about whole periods. This file is only here for its proofs, and users can't import it.
 import bytes
 import ./movers {
-  Cell, Count, Entry, Growth, Overflow, RefusedEntry, Threshold, WrongKeySize, Report, Shape,
-  Sketch, home, is_counted_in, lists, total_in,
+  Cell, Entry, Estimate, Growth, Overflow, RefusedEntry, Threshold, WrongKeySize, Report, Shape,
+  Sketch, count_grows, home, is_counted_in, lists, total_in,
 }
 import ./growth { Ratio }
-import ./bucket { Bit, Counters, fits, goes_as_far, is_set }
+import ./bucket { Bit, Counters, Part, feeds, fits, goes_as_far, is_set }
 
 pub type Event = Entry
 
@@ -61,6 +61,13 @@ fn difference_of(seed: u64, shape: Shape, later: [Event], earlier: [Event]) -> S
   claim if succeeds {
     every net: List<Event> {
       if is_net(net, later, earlier) { is_sketch_of(result, net) }
+    }
+  }
+
+  claim if succeeds {
+    every cell: Cell {
+      result.counter(cell)
+        == total_in(seed, shape, cell, later) - total_in(seed, shape, cell, earlier)
     }
   }
 
@@ -287,7 +294,7 @@ pub fn spare_steady_key(
   claim if succeeds and lists(result.fallers, key) { count_of(key, net) - error <= -threshold }
 
   sketch = difference_of(seed, shape, later, earlier)
-  prove every estimate: Count {
+  prove every estimate: Estimate {
     if sketch.grid().is_estimate(key, estimate) { (estimate - count_of(key, net)).abs() <= error }
   } by {
     estimate_is_close(sketch, net, key, estimate, error)
@@ -313,6 +320,34 @@ pub fn show_true_change(
   claim if succeeds { result.0 == change and only_shows(result.1, key, change) }
 
   sketch = difference_of(seed, shape, later, earlier)
+  prove every row in 0..shape.rows {
+    every goal: Int {
+      if periods.is_nearly_alone(seed, shape, key, row) {
+        sketch.grid().figure_reaches(row, key, goal) == goes_as_far(change, goal)
+      }
+    }
+  } by {
+    it = sketch.bucket_at(row, home(seed, shape, key, row))
+    prove every part: Part {
+      it.counter(part)
+        == periods.counter(seed, shape, Cell { row, column: home(seed, shape, key, row), part })
+    } by {
+      prove it.counter(part)
+        == sketch.counter(Cell { row, column: home(seed, shape, key, row), part })
+    }
+
+    figure_is_true(it, periods, seed, shape, key, row, goal)
+  }
+
+  prove sketch.grid().most_figures_round_to(key, change) by {
+    count_grows(
+      range_list(0, shape.rows),
+      row => periods.is_nearly_alone(seed, shape, key, row),
+      row => sketch.grid().figure_rounds_to(row, key, change),
+    )
+  }
+
+  proof movers.majority_decides(sketch.grid(), key, change)
   (sketch.estimate(key), sketch.report(threshold))
 }
 
@@ -334,6 +369,27 @@ pub fn show_true_compared_change(
 
   (now, then) = (sketch_of(seed, shape, period), sketch_of(seed, shape, baseline))
   comparison = now.compare(then, growth)
+  prove every row in 0..shape.rows {
+    every goal: Int {
+      if goal != 0 and periods.is_nearly_alone(seed, shape, key, row) {
+        comparison.grid().figure_reaches(row, key, goal) == goes_as_far(change, goal)
+      }
+    }
+  } by {
+    it = comparison.bucket_at(row, home(seed, shape, key, row))
+    figure_is_true(it, periods, seed, shape, key, row, goal)
+    rounding_keeps_reach(periods.change_of(key), growth.denominator, goal)
+  }
+
+  prove comparison.grid().most_figures_round_to(key, change) by {
+    count_grows(
+      range_list(0, shape.rows),
+      row => periods.is_nearly_alone(seed, shape, key, row),
+      row => comparison.grid().figure_rounds_to(row, key, change),
+    )
+  }
+
+  proof movers.majority_decides(comparison.grid(), key, change)
   (comparison.estimate(key), comparison.report(threshold))
 }
 
@@ -439,6 +495,11 @@ spec fn Periods.change_of(self, key: [u8]) -> Int {
   count_of(key, @period) * @bottom - count_of(key, @baseline) * @top
 }
 
+// The true change in a counter, times `bottom`.
+spec fn Periods.counter(self, seed: u64, shape: Shape, cell: Cell) -> Int {
+  total_in(seed, shape, cell, @period) * @bottom - total_in(seed, shape, cell, @baseline) * @top
+}
+
 // Whether, in a key's bucket, nothing changed but for that key and `other`, which may be the same.
 spec fn Periods.is_only_neighbor(
   self,
@@ -459,6 +520,8 @@ spec fn Periods.is_only_neighbor(
 
 // Whether a key shares its bucket with at most one other key that changed.
 spec fn Periods.is_nearly_alone(self, seed: u64, shape: Shape, key: [u8], row: Int) -> Bool {
+  opaque
+
   any other: List<u8> { @is_only_neighbor(seed, shape, key, other, row) }
 }
 
@@ -526,14 +589,6 @@ spec fn noise(seed: u64, shape: Shape, net: [Event], key: [u8], row: Size) -> In
       0
     }
   )
-}
-
-proof fn count_grows(rows: [Int], narrow: fn(Int) -> Bool, wide: fn(Int) -> Bool) {
-  require every row in rows {
-    if narrow(row) { wide(row) }
-  }
-
-  claim rows.count(narrow) <= rows.count(wide)
 }
 
 proof fn clear_row_agrees(
@@ -641,12 +696,35 @@ proof fn bucket_is_near_change(sketch: Sketch, net: [Event], key: List<u8>, row:
   noise_splits(sketch.seed, sketch.shape, net, key, row, 0, 0)
 }
 
-// Most totals are close to the true change, and most reach the estimate, so some row does both.
+// A row's figure is one of the key's own sides, so it's within the noise of the true change.
+proof fn figure_is_near_change(
+  sketch: Sketch,
+  net: [Event],
+  key: List<u8>,
+  row: Size,
+  change: Int,
+) {
+  require key.size == sketch.shape.key_size, row < sketch.shape.rows, is_sketch_of(sketch, net)
+
+  spec low = count_of(key, net) - noise(sketch.seed, sketch.shape, net, key, row)
+  spec high = count_of(key, net) + noise(sketch.seed, sketch.shape, net, key, row)
+  claim if sketch.grid().figure_reaches(row, key, change) {
+    goes_as_far(low, change) or goes_as_far(high, change)
+  } else {
+    not (goes_as_far(low, change) and goes_as_far(high, change))
+  }
+
+  bucket_is_near_change(sketch, net, key, row)
+  it = sketch.bucket_at(row, home(sketch.seed, sketch.shape, key, row))
+  bucket.figure_is_an_own_side(it, key, change)
+}
+
+// Most figures are close to the true change, and most reach the estimate, so some row does both.
 proof fn estimate_is_close(
   sketch: Sketch,
   net: [Event],
   key: List<u8>,
-  estimate: Count,
+  estimate: Estimate,
   error: Int,
 ) {
   require key.size == sketch.shape.key_size, sketch.grid().is_estimate(key, estimate)
@@ -655,31 +733,145 @@ proof fn estimate_is_close(
   claim (estimate - count_of(key, net)).abs() <= error
 
   prove every row in 0..sketch.shape.rows {
-    (
-      sketch.bucket_at(row, home(sketch.seed, sketch.shape, key, row)).total - count_of(key, net)
-    ).abs() <= noise(sketch.seed, sketch.shape, net, key, row)
+    every change: Int {
+      if is_within(sketch.seed, sketch.shape, net, key, row, error) {
+        if sketch.grid().figure_reaches(row, key, change) {
+          goes_as_far(count_of(key, net) - error, change)
+            or goes_as_far(count_of(key, net) + error, change)
+        } else {
+          not (goes_as_far(count_of(key, net) - error, change)
+            and goes_as_far(count_of(key, net) + error, change))
+        }
+      }
+    }
   } by {
+    figure_is_near_change(sketch, net, key, row, change)
     noise_splits(sketch.seed, sketch.shape, net, key, row, 0, 0)
   }
 
   // The estimate goes at least as far from zero as the true change less the error.
   further = if count_of(key, net) > 0 { max(estimate, 0) + 1 } else { min(estimate, 0) - 1 }
-  prove not sketch.grid().most_totals_reach(key, further)
+  prove not sketch.grid().most_figures_reach(key, further)
   counts_overlap(
     range_list(0, sketch.shape.rows),
     row => is_within(sketch.seed, sketch.shape, net, key, row, error),
-    row => not sketch.grid().total_reaches(row, key, further),
+    row => not sketch.grid().figure_reaches(row, key, further),
   )
 
   // It goes no further than the true change plus the error.
   if estimate != 0 {
-    prove sketch.grid().most_totals_reach(key, estimate)
+    prove sketch.grid().most_figures_reach(key, estimate)
     counts_overlap(
       range_list(0, sketch.shape.rows),
       row => is_within(sketch.seed, sketch.shape, net, key, row, error),
-      row => sketch.grid().total_reaches(row, key, estimate),
+      row => sketch.grid().figure_reaches(row, key, estimate),
     )
   }
+}
+
+// In a row where a key has at most one moving neighbor, its figure is its true change.
+proof fn figure_is_true<B: Counters>(
+  it: B,
+  periods: Periods,
+  seed: u64,
+  shape: Shape,
+  key: List<u8>,
+  row: Size,
+  goal: Int,
+) {
+  spec column = home(seed, shape, key, row)
+
+  require key.size == shape.key_size, it.key_size() == key.size
+  require every part: Part {
+    it.counter(part) == periods.counter(seed, shape, Cell { row, column, part })
+  }
+
+  spec is_true =
+    it.figure_reaches(key, goal) == goes_as_far(periods.change_of(key), goal * it.denominator())
+  claim if periods.is_nearly_alone(seed, shape, key, row) { is_true }
+
+  prove every other: List<u8> {
+    if periods.is_only_neighbor(seed, shape, key, other, row) { is_true }
+  } by {
+    is_neighbor = other != key and home(seed, shape, other, row) == column
+    theirs = if is_neighbor { periods.change_of(other) } else { 0 }
+    prove every part: Part {
+      it.counter(part)
+        == (if feeds(key, part) { periods.change_of(key) } else { 0 })
+          + if feeds(other, part) { theirs } else { 0 }
+    } by {
+      two_keys_fill_counter(periods, seed, shape, Cell { row, column, part }, key, other)
+    }
+
+    bucket.one_neighbor_is_parted(it, key, periods.change_of(key), other, theirs, goal)
+  }
+}
+
+proof fn rounding_keeps_reach(top: Int, bottom: Int, goal: Int) {
+  require bottom > 0, goal != 0
+  claim goes_as_far(top / bottom, goal) == goes_as_far(top, goal * bottom)
+}
+
+// If no third key in a counter changed, it holds just the two keys' changes.
+proof fn two_keys_fill_counter(
+  periods: Periods,
+  seed: u64,
+  shape: Shape,
+  cell: Cell,
+  key: [u8],
+  other: [u8],
+) {
+  require every third: List<u8> {
+    if third != key and third != other and is_counted_in(seed, shape, third, cell) {
+      periods.change_of(third) == 0
+    }
+  }
+
+  claim periods.counter(seed, shape, cell)
+    == (if is_counted_in(seed, shape, key, cell) { periods.change_of(key) } else { 0 })
+      + if other != key and is_counted_in(seed, shape, other, cell) {
+        periods.change_of(other)
+      } else {
+        0
+      }
+
+  removing_a_change(periods, seed, shape, cell, key)
+  removing_a_change(periods.without(key), seed, shape, cell, other)
+  steady_keys_cancel(periods.without(key).without(other), seed, shape, cell)
+}
+
+proof fn steady_keys_cancel(periods: Periods, seed: u64, shape: Shape, cell: Cell) {
+  require every key: List<u8> {
+    if is_counted_in(seed, shape, key, cell) { periods.change_of(key) == 0 }
+  }
+
+  claim periods.counter(seed, shape, cell) == 0
+  decreases periods.period.size + periods.baseline.size
+
+  if periods.period.size + periods.baseline.size > 0 {
+    key = if periods.period.size > 0 { periods.period[0].key } else { periods.baseline[0].key }
+    removing_a_key(seed, shape, cell, key, periods.period)
+    removing_a_key(seed, shape, cell, key, periods.baseline)
+    removing_a_change(periods, seed, shape, cell, key)
+    steady_keys_cancel(periods.without(key), seed, shape, cell)
+  }
+}
+
+spec fn Periods.without(self, key: [u8]) -> Periods {
+  Periods { ..self, period: without(key, @period), baseline: without(key, @baseline) }
+}
+
+proof fn removing_a_change(periods: Periods, seed: u64, shape: Shape, cell: Cell, key: [u8]) {
+  claim every other: List<u8> {
+    periods.without(key).change_of(other) == if other == key { 0 } else { periods.change_of(other) }
+  }
+
+  claim periods.counter(seed, shape, cell)
+    == periods.without(key).counter(seed, shape, cell)
+      + if is_counted_in(seed, shape, key, cell) { periods.change_of(key) } else { 0 }
+
+  removing_a_key(seed, shape, cell, key, periods.period)
+  removing_a_key(seed, shape, cell, key, periods.baseline)
 }
 
 // A key's own change lands on its side of a bit, and the noise is split between the two sides.

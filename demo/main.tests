@@ -7,10 +7,10 @@ test "the demo finds the three clients that changed" {
   expect code == 0
   expect stdout.out.utf8_lossy().lines() == [
     "Rising",
-    "  203.0.113.7       8,990",
-    "  198.51.100.23     2,511",
+    "  203.0.113.7       8,963",
+    "  198.51.100.23     2,467",
     "Falling",
-    "  192.0.2.44       -3,991",
+    "  192.0.2.44       -4,032",
     "0 buckets were too crowded to read",
   ]
 }
