@@ -1,4 +1,6 @@
 import bytes
+import sim
+import tasks
 
 const small = Shape { key_size: 2, rows: 3, columns: 4 }
 
@@ -8,6 +10,17 @@ test "a key is counted in one bucket of each row" {
   sketch.add("ab")
   expect sketch.rows.size == 3
   for buckets in sketch.rows { expect buckets.map(it => it.total).sorted() == [0, 0, 0, 7] }
+}
+
+fn can_make_rows(rows: Int) -> Bool {
+  tasks.isolated(() => Sketch.new(1, Shape { ..small, rows }).rows.size == rows) catch _ { false }
+}
+
+test "asking for 65 rows is a caller's mistake, like asking for none" {
+  sim.allow_panics(2)
+  expect can_make_rows(1) and can_make_rows(64)
+  expect not can_make_rows(0)
+  expect not can_make_rows(65)
 }
 
 test "a key of another size is refused" {

@@ -18,6 +18,26 @@ test "a sketch that an earlier version saved still means the same" {
   expect loaded.report(50) == Report { risers: [riser], fallers: [faller], crowded_buckets: 1 }
 }
 
+// A version that had no limit on rows saved these. Each has two columns, and key 1 at 500.
+const saved_with_64_rows: [u8] = embed "golden/rows_64.sketch"
+const saved_with_65_rows: [u8] = embed "golden/rows_65.sketch"
+
+test "a sketch of 64 rows saves, reads back and reports" {
+  riser = Mover { key: [0, 0, 0, 1], change: 500 }
+  var sketch = Sketch.new(1, Shape { key_size: 4, rows: 64, columns: each(2, 1024) })
+  sketch.add(riser.key, riser.change)
+  loaded = bytes.try_decode<Sketch>(bytes.encode(sketch)) else panic("it can't be read")
+  expect loaded == sketch
+  expect loaded.report(100) == Report { risers: [riser], fallers: [], crowded_buckets: 0 }
+  if sketch.shape.columns == 2 {
+    expect bytes.try_decode<Sketch>(saved_with_64_rows) == sketch
+  }
+}
+
+test "a sketch of 65 rows is refused, even though an earlier version saved it" {
+  expect (bytes.try_decode<Sketch>(saved_with_65_rows)?.shape.rows) is none
+}
+
 fn small_saved_sketch() -> List<u8> {
   var sketch = Sketch.new(1, Shape { key_size: 1, rows: 2, columns: 2 })
   sketch.add("a", 100)
