@@ -482,6 +482,9 @@ pub fn batches_match_single_adds(start: Sketch, batches: [List<Entry>]) -> Bool 
   batched == single
 }
 
+// However a sketch was come by, it has too few rows to stall a report.
+pub proof fn rows_are_few(sketch: Sketch) { claim 1 <= sketch.shape.rows <= 64 }
+
 // Saving a sketch loses nothing.
 pub proof fn saved_sketch_reads_back(sketch: Sketch) {
   claim bytes.try_decode<Sketch>(bytes.encode(sketch)) == sketch
