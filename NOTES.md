@@ -39,6 +39,7 @@ None.
     its true change, rounded toward zero in a comparison.
 15. A listed change reaches the threshold in its list's direction, and an estimate is off by no more
     than its neighbors moved in most rows. A comparison's rounding comes on top of that.
+16. No sketch has more than 64 rows, however I came by it.
 
 ## Other rules
 - Movers with equal changes are listed in the order of their keys' bytes.

@@ -36,7 +36,7 @@ demo/main.stet does the same with 50,000 clients of a web site.
 
 | Call | What it does |
 |-|-|
-| `Sketch.new(seed, shape)` | Makes an empty sketch. A `Shape` has a `key_size` in bytes, `rows` (5) and `columns` (1,024). |
+| `Sketch.new(seed, shape)` | Makes an empty sketch. A `Shape` has a `key_size` in bytes, `rows` (5, and at most 64) and `columns` (1,024). |
 | `add(key, amount = 1)` | Adds to a key's count, or takes from it. For a number as a key, pass `u64(id).be_bytes()`, which is 8 bytes. |
 | `add_batch(entries)` | Adds a list of `Entry { key, amount }` in order: all of them, or none. |
 | `minus(earlier)` | Returns the sketch of the net changes. |
@@ -193,8 +193,8 @@ in full. A mover's `change` is an `Estimate`, which may not fit in a `Count`.
   hide each other.
 - **A sketch takes about `rows × columns × (64 × key_size + 32)` bytes,** which is 2.8 MB for 8-byte
   keys in the default shape.
-- **Keep the rows few.** `report` checks each key that it reads against every row, so its time can
-  grow with the square of their number.
+- **A sketch has 1 to 64 rows.** `report` checks each key that it reads against every row, so its
+  time can grow with the square of their number.
 
 bench/main.stet plants 200 changes of 1,500 to 11,450 among a million 8-byte keys that each wobble
 by up to 10, and reports with a threshold of 1,000. The times are from a shared server, and vary.
@@ -215,17 +215,20 @@ Measuring takes under 1 ms, and gives 1.2999995.
 | `compare` and `report` | 200 | 0 | 125 | 81 of 5,120 | 3 ms |
 
 ## Saved sketches
-Reading checks that the bytes are well formed, that the numbers of rows, buckets and counters match
-the shape, and that each counter is within ±(2^62 − 1). **The check stops there.** There's no
-checksum, and the counters aren't compared with each other or with the seed. So a flipped bit in a
-counter or in the seed usually gives a sketch that's accepted, and whose reports may be wrong. If
-the bytes could be damaged or forged, keep a checksum or a signature with them.
+Reading checks that the bytes are well formed, that there are at most 64 rows, that the numbers of
+rows, buckets and counters match the shape, and that each counter is within ±(2^62 − 1). **The check
+stops there.** There's no checksum, and the counters aren't compared with each other or with the
+seed. So a flipped bit in a counter or in the seed usually gives a sketch that's accepted, and whose
+reports may be wrong. If the bytes could be damaged or forged, keep a checksum or a signature with
+them. The shape comes from the bytes too, so compare `sketch.shape` with the one that you expect.
 
-The shape comes from the bytes too, so compare `sketch.shape` with the one that you expect before
-you call `report`. A forged 1.4 MB sketch with 40,000 rows keeps it busy for about 40 seconds.
+**Saved bytes with more than 64 rows are refused, even if an earlier version wrote them.** All its
+other sketches still open. If your own saved types hold a `Sketch`, `stet check` points out the
+limit when you upgrade. Run the `stet accept` command that it prints with `Sketch:same`.
 
 ## What's proved
 Of every sketch:
+- It has 1 to 64 rows, whether it was made, combined or read from bytes.
 - A key is listed exactly when a bucket that moved by the threshold spells it, it hashes back to
   that bucket, and most rows support it. The number of crowded buckets is exact.
 - No key is listed twice, or as both a riser and a faller. Each list begins with its largest change,
@@ -291,7 +294,8 @@ Where the proofs stop:
 - That the hash spreads keys evenly, and so how often movers are found in realistic traffic.
 - That the hash's numbers match a separate implementation, and that a sketch which an earlier
   version saved still means the same. The formula's proof takes std's `splitmix.mix` as it finds it.
-- That bytes which are cut short, or have the wrong sizes or a counter out of range, are refused.
+- That bytes which are cut short, or have the wrong sizes, too many rows or a counter out of range,
+  are refused.
 - That a single neighbor can't hide a change that reaches the threshold without crowding its bucket.
 - That a measured growth is in lowest terms.
 - That a comparison at a growth of 1 gives the answers of subtracting.
@@ -302,8 +306,9 @@ Where the proofs stop:
 - The failures' messages, and the sizes that `WrongKeySize` gives for an estimate.
 
 ## What's checked at run time
-A threshold or a dimension under 1 is a mistake in the caller, and panics. So is either number of a
-growth, if it isn't from 1 to 2^62 − 1. For a number from outside, use `Threshold.of(n)`,
-`Dimension.of(n)` or `GrowthTerm.of(n)`. Give a dimension an upper limit of your own as well, since
-a shape that doesn't fit in memory ends the program. Saved bytes are checked on every read, as far
-as "Saved sketches" says.
+A threshold or a dimension under 1 is a mistake in the caller, and panics. So is asking `Sketch.new`
+for more than 64 rows, and either number of a growth, if it isn't from 1 to 2^62 − 1. For a number
+from outside, use `Threshold.of(n)`, `RowCount.of(n)` for the rows, `Dimension.of(n)` for the
+columns and the key's size, or `GrowthTerm.of(n)`. Give a `Dimension` an upper limit of your own as
+well, since a shape that doesn't fit in memory ends the program. Saved bytes are checked on every
+read, as far as "Saved sketches" says.

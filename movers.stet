@@ -21,6 +21,12 @@ pub type Estimate = bucket.Estimate
 pub type Threshold = Int where it >= 1
 pub type Dimension = Size where it >= 1
 
+// A report's time can grow with the square of the rows, and saved bytes choose their own shape.
+pub const max_rows = 64
+
+// The rows that a sketch can have. Check a number from outside with `RowCount.of`.
+pub type RowCount = Dimension where it <= max_rows
+
 // An exact fraction, made from two whole numbers from 1 to `max_count`.
 pub type Growth = growth.Growth
 pub type GrowthTerm = growth.Term
@@ -28,7 +34,10 @@ pub type GrowthTerm = growth.Term
 // Every key is `key_size` bytes long, and goes to one of the `columns` buckets in each row.
 pub data Shape { key_size: Dimension, rows: Dimension = 5, columns: Dimension = 1024 }
 
+// The limit on rows is here and not in Shape, since narrowing a saved field would make callers who
+// save sketches give up all their old data (`stet doc SCHEMAS`).
 pub type Sketch { pub readonly seed: u64, pub readonly shape: Shape, rows: List<List<Bucket>> }
+  claim @shape.rows <= max_rows
   claim @rows.size == @shape.rows
   claim every buckets in @rows { buckets.size == @shape.columns }
   claim every buckets in @rows {
@@ -109,6 +118,7 @@ NoMeasurableGrowth is Shown {
 
 // Returns an empty sketch. Sketches that will be combined need the same seed and shape.
 pub fn Sketch.new(seed: u64, shape: Shape) -> Sketch {
+  require shape.rows <= max_rows
   claim result.seed == seed and result.shape == shape
   claim every cell: Cell { result.counter(cell) == 0 }
 

@@ -23,6 +23,11 @@ test "asking for 65 rows is a caller's mistake, like asking for none" {
   expect not can_make_rows(65)
 }
 
+test "a number of rows from outside can be checked first" {
+  rows = each(Int.min_value(), 0, 1, 64, 65, Int.max_value())
+  expect (RowCount.of(rows) is not none) == (rows is 1 | 64)
+}
+
 test "a key of another size is refused" {
   key = each("", "a", "abc")
   var sketch = Sketch.new(1, small)
@@ -390,6 +395,13 @@ test "bytes that break a sketch's rules are refused" {
   }
 
   expect bytes.try_decode<Sketch>(bytes.encode(loose)) is none
+}
+
+test "a saved sketch with too many rows is refused, even if its lists agree" {
+  shape = LooseShape { key_size: 1, rows: each(64, 65, 10_000), columns: 1 }
+  rows = List.filled(shape.rows, List.filled(1, LooseBucket { total: 0, ones: [[0; 8]] }))
+  loaded = bytes.try_decode<Sketch>(bytes.encode(LooseSketch { seed: 1, shape, rows }))
+  expect (loaded is none) == (shape.rows > 64)
 }
 
 test "a saved sketch with a dimension of zero is refused, even if its lists agree" {

@@ -120,6 +120,7 @@ pub fn compare_identical(
   }
 
   difference = difference_of(seed, shape, later, earlier)
+  prove is_sketch_of(difference, [])
   proof movers.zeros_are_quiet(difference, threshold)
   difference.report(threshold)
 }
