@@ -202,6 +202,7 @@ internal fn Counters.figure(self, key: [u8]) -> Estimate {
 fn Counters.clearest_bit(self, key: [u8]) -> (Size, Bit) {
   require key.size > 0
   proved require key.size == @key_size()
+  claim result.0 < key.size  // An importer's check of `figure` only uses short claims.
   claim @is_clearest(key, result.0, result.1)
 
   var clearest: (Size, Bit) = (0, 0)
