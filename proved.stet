@@ -486,6 +486,18 @@ pub fn batches_match_single_adds(start: Sketch, batches: [List<Entry>]) -> Bool 
 // However a sketch was come by, it has too few rows to stall a report.
 pub proof fn rows_are_few(sketch: Sketch) { claim 1 <= sketch.shape.rows <= 64 }
 
+// Sketches are equal exactly when their seeds, shapes and counters all are.
+pub fn are_equal(a: Sketch, b: Sketch) -> Bool {
+  spec is_alike = a.seed == b.seed
+    and a.shape == b.shape
+    and every cell: Cell { a.counter(cell) == b.counter(cell) }
+
+  claim result == is_alike
+
+  proof if is_alike { movers.counters_decide(a, b) }
+  a == b
+}
+
 // Saving a sketch loses nothing.
 pub proof fn saved_sketch_reads_back(sketch: Sketch) {
   claim bytes.try_decode<Sketch>(bytes.encode(sketch)) == sketch

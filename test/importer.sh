@@ -10,7 +10,8 @@ stet new . tool empty
 stet add "$package" local/movers
 
 cat > src/main.tests <<'END'
-import local/movers { Shape, Sketch }
+import bytes
+import local/movers { Growth, Shape, Sketch }
 
 const usual = Shape { key_size: 4 }
 
@@ -30,6 +31,35 @@ test "different seeds or shapes make empty sketches unequal" {
   expect sketch_of([]) == sketch_of([])
   expect sketch_of([]) != sketch_of([], 2)
   expect sketch_of([]) != sketch_of([], 1, Shape { ..usual, rows: 4 })
+}
+
+type Bit = Int where 0 <= it <= 1
+type Amount = Int where -2 <= it <= 2
+data Recipe { seed: Bit, key_size: Bit, rows: Bit, columns: Bit, counts: List<(Bit, Amount)> }
+
+fn Recipe.sketch(self) -> Sketch {
+  shape = Shape { key_size: @key_size + 1, rows: @rows + 1, columns: @columns + 1 }
+  var sketch = Sketch.new(u64(@seed), shape)
+  for (byte, amount) in @counts { sketch.add(List.filled(shape.key_size, u8(byte)), amount) }
+  sketch
+}
+
+// The saved bytes hold the seed, the shape and the counters, and nothing else.
+test "sketches are equal exactly when all that they hold is" (a: Recipe, other: Recipe) {
+  b = each(
+    other,
+    Recipe { ..a, counts: a.counts.reversed() },
+    Recipe { ..a, counts: other.counts },
+    Recipe { ..a, counts: a.counts + [(0, 1), (1, -1)] },
+    Recipe { ..other, counts: a.counts },
+  )
+
+  expect (a.sketch() == b.sketch()) == (bytes.encode(a.sketch()) == bytes.encode(b.sketch()))
+}
+
+test "growths and reports can be compared too" {
+  expect Growth.new(2, 14) == Growth.new(1, 7)
+  expect sketch_of([(1, 500)]).report(100) != sketch_of([(1, 501)]).report(100)
 }
 END
 stet test
