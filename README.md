@@ -41,6 +41,7 @@ demo/main.stet does the same with 50,000 clients of a web site.
 | `add_batch(entries)` | Adds a list of `Entry { key, amount }` in order: all of them, or none. |
 | `minus(earlier)` | Returns the sketch of the net changes. |
 | `plus(other)` | Returns the sketch of two streams together. |
+| `a == b` | Whether two sketches have the same seed, shape and counters. Different seeds or shapes make them unequal, and aren't a failure. |
 | `report(threshold)` | Returns `risers` and `fallers`, each with its largest change first, and `crowded_buckets`. |
 | `estimate(key)` | Estimates the change of any key. |
 | `Growth.new(numerator, denominator)` | Makes an exact fraction from two numbers from 1 to 2^62 − 1. Its `numerator` and `denominator` are in lowest terms. |
@@ -133,7 +134,8 @@ Against the trend, which is 13/70 of last week
 The changes are exact fractions, and the threshold is a whole number in the period's units. Only the
 number that you're shown is rounded, toward zero, and the lists are ordered by that number. It's an
 `Overflow` only if the change in a counter passes ±(2^62 − 1), however large the numbers on the way.
-A comparison takes about twice a sketch's memory, and can't be saved or combined.
+A comparison takes about twice a sketch's memory, and can't be saved, combined or tested for
+equality.
 
 `measure_growth` takes every bucket whose total in the baseline is above zero, and divides its total
 in the period by that. The growth is the median of those fractions, or the lower of the middle two,
@@ -245,6 +247,7 @@ Of every sketch:
   failure has the position of the first that they'd refuse, and the same reason and sizes, and the
   sketch is as it was before the batch.
 - A key's buckets come from SipHash-2-4 of the whole key under the seed, by a fixed formula.
+- Two sketches are equal exactly when their seeds, shapes and counters all are.
 - A saved sketch reads back the same, if its bytes haven't changed.
 
 Of every comparison and growth:
@@ -303,6 +306,7 @@ Where the proofs stop:
   counts, in model.tests, and that its estimates are within the noise before they're rounded.
 - That a batch is about as fast as single adds. test/batch_speed.stet prints the times, for batches
   of 2, 3 and 100,000 and up to 65,536 columns, and fails only if a batch is several times slower.
+- That another program can add the package and compare its sketches, in test/importer.sh.
 - The failures' messages, and the sizes that `WrongKeySize` gives for an estimate.
 
 ## What's checked at run time

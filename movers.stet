@@ -47,6 +47,9 @@ pub type Sketch { pub readonly seed: u64, pub readonly shape: Shape, rows: List<
 // A period can outlast a process, or be counted on several machines. The bytes include the seed.
 pub Sketch is Bytes
 
+// Two sketches are equal exactly when their seeds, shapes and counters all are.
+pub Sketch is Equal
+
 // The changes between a period and a baseline that's scaled by a growth, as exact fractions.
 pub type Comparison { seed: u64, shape: Shape, rows: List<List<FractionBucket>> }
   claim @rows.size == @shape.rows
