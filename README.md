@@ -131,6 +131,13 @@ Against an average day
 Against the trend, which is 13/70 of last week
   [10, 0, 0, 4] -300
 ```
+**Bursty traffic misleads a growth that's measured between a day and a week,** as this one is, and
+the report gives no sign of it. If most buckets hold a burst somewhere in the week and none today,
+today looks smaller than it was, and steady keys seem to rise. Among 10,000 keys, with 500 different
+ones bursting each day, a day measured 1/11 of a week of equal days, and a key that had 100,000 on
+every day was listed as a riser at 36,072. **Give the growth yourself,** as `Growth.new(1, 7)` does
+above, **or use more columns,** so that most buckets hold no burst. With 65,536, it measured 1/7.
+
 The changes are exact fractions, and the threshold is a whole number in the period's units. Only the
 number that you're shown is rounded, toward zero, and the lists are ordered by that number. It's an
 `Overflow` only if the change in a counter passes ±(2^62 − 1), however large the numbers on the way.
@@ -140,7 +147,7 @@ equality.
 `measure_growth` takes every bucket whose total in the baseline is above zero, and divides its total
 in the period by that. The growth is the median of those fractions, or the lower of the middle two,
 so one flooding key can't drag it along. It fails if there's no such bucket, or the median isn't
-above zero. **A measured growth misleads in these cases,** so give your own there if you can:
+above zero. **A measured growth also misleads in these cases,** so give your own if you can:
 - **Most buckets hold real movers.** The movers then set the growth, and steady keys seem to move
   the other way. If there are many more steady keys than movers, more columns help.
 - **Most buckets hold only tiny counts.** A count of 1 can't grow by 30%, so the median lands on a

@@ -82,6 +82,39 @@ test "tiny counts can hide the growth, and a key that followed it is blamed" {
     == Report { ..quiet, risers: [mover(a, 3000)] }
 }
 
+// Each of the first 3,500 keys has a burst on one day of the week. Every day has the same volume.
+fn bursty_day(day: Int, shape: Shape) -> Sketch {
+  counts = List.filled_by(10_000, i => {
+    n = i + 1
+    (n, if n <= 3500 and n % 7 == day { 5000 } else { 200 })
+  })
+
+  sketch_of([(0, 100_000)] + counts, shape)
+}
+
+fn bursty_week(shape: Shape) -> Sketch {
+  var week = sketch_of([], shape)
+  for day in 0..7 { week = week.plus(bursty_day(day, shape)) }
+  week
+}
+
+// README.md warns of this. Most buckets hold a burst in the week, and none today.
+test "bursts make a day look small against its week, unless the growth is given" {
+  set_time_limit(120s)
+  (today, week) = (bursty_day(0, usual), bursty_week(usual))
+  growth = today.measure_growth(week)
+  expect growth == Growth.new(1, 11)
+  expect today.compare(week, growth).report(25_000)
+    == Report { ..quiet, risers: [mover(0, 36_072)] }
+  expect today.compare(week, Growth.new(1, 7)).report(25_000) == quiet
+}
+
+test "with more columns, bursts don't mislead the measured growth" {
+  set_time_limit(120s)
+  wide = Shape { ..usual, columns: 65_536 }
+  expect bursty_day(0, wide).measure_growth(bursty_week(wide)) == Growth.new(1, 7)
+}
+
 // As floats, these three growths are all 1.
 test "growths that are very close are told apart" {
   n = movers.max_count - 3
