@@ -141,8 +141,7 @@ above, **or use more columns,** so that most buckets hold no burst. With 65,536,
 The changes are exact fractions, and the threshold is a whole number in the period's units. Only the
 number that you're shown is rounded, toward zero, and the lists are ordered by that number. It's an
 `Overflow` only if the change in a counter passes ±(2^62 − 1), however large the numbers on the way.
-A comparison takes about twice a sketch's memory, and can't be saved, combined or tested for
-equality.
+A comparison can't be saved, combined or tested for equality.
 
 `measure_growth` takes every bucket whose total in the baseline is above zero, and divides its total
 in the period by that. The growth is the median of those fractions, or the lower of the middle two,
@@ -188,8 +187,8 @@ in full. A mover's `change` is an `Estimate`, which may not fit in a `Count`.
   that never occurred, even if no bucket is counted as crowded.
 - **Set the threshold well under the smallest change that you need listed.** Support takes every one
   of a key's counters, so noise nearly always works against it. Among the benchmark's million keys,
-  at a threshold of 1,000, the default shape lists 2% of changes of 1,100, 36% at 1,200 and all of
-  them at 1,400. The rest only show as crowded buckets.
+  at a threshold of 1,000 and over 20 seeds, the default shape lists 1% of changes of 1,100, 29% at
+  1,200 and 98% at 1,400. The last table below has more.
 - **A mover can be missed even if no bucket is crowded.** Two or more neighbors can together hold
   every counter of its bucket under the threshold, and four keys can cancel there exactly. A key is
   sure to be found if, in most rows, its change beats all its neighbors' together by the threshold.
@@ -200,13 +199,18 @@ in full. A mover's `change` is an `Estimate`, which may not fit in a `Count`.
   bucket, so use `compare` for the rest.
 - **If outsiders choose the keys, keep the seed random and private,** or they can pick keys that
   hide each other.
-- **A sketch takes about `rows × columns × (64 × key_size + 32)` bytes,** which is 2.8 MB for 8-byte
-  keys in the default shape.
+- **Allow `(rows + 1) × columns × (100 × key_size + 64)` bytes for each sketch,** and a few MB for
+  the program. That covers the spare row that `new` makes, and memory being handed out in rounded
+  sizes. It's 5.3 MB for 8-byte keys in the default shape. With 65,536 columns it's 182 MB for
+  4-byte keys and 694 MB for 17-byte keys, where a whole program peaked at 116 and 559. Allow twice
+  as much for a comparison. The results of `minus` and `plus` are sketches too, and saved bytes are
+  extra.
 - **A sketch has 1 to 64 rows.** `report` checks each key that it reads against every row, so its
   time can grow with the square of their number.
 
 bench/main.stet plants 200 changes of 1,500 to 11,450 among a million 8-byte keys that each wobble
-by up to 10, and reports with a threshold of 1,000. The times are from a shared server, and vary.
+by up to 10, and reports with a threshold of 1,000. The first two tables are for seed 1. The times
+are from a shared server, and vary.
 
 | Columns | Found | False | Median error | Crowded | `add` | `minus` and `report` |
 |-:|-:|-:|-:|-:|-:|-:|
@@ -222,6 +226,15 @@ Measuring takes under 1 ms, and gives 1.2999995.
 |-|-:|-:|-:|-:|-:|
 | `minus` and `report` | 0 | 3 | | 5,120 of 5,120 | |
 | `compare` and `report` | 200 | 0 | 125 | 81 of 5,120 | 3 ms |
+
+Last, it plants 200 changes of one size, with 1,024 columns and each seed from 1 to 20. Even large
+ones can be missed, when they share their buckets with each other.
+
+| Size of the changes | 1,100 | 1,200 | 1,300 | 1,400 | 1,500 | 2,000 |
+|-|-:|-:|-:|-:|-:|-:|
+| Share listed, over all the seeds | 1% | 29% | 84% | 98% | 99% | 99% |
+| Listed of 200, with the worst seed | 1 | 49 | 154 | 192 | 195 | 195 |
+| With the best seed | 6 | 71 | 177 | 200 | 200 | 200 |
 
 ## Saved sketches
 Reading checks that the bytes are well formed, that there are at most 64 rows, that the numbers of
@@ -314,6 +327,8 @@ Where the proofs stop:
 - That a batch is about as fast as single adds. test/batch_speed.stet prints the times, for batches
   of 2, 3 and 100,000 and up to 65,536 columns, and fails only if a batch is several times slower.
 - That another program can add the package and compare its sketches, in test/importer.sh.
+- The figure for memory, which was only measured by hand: as the peak of a native Linux program,
+  with 1, 5 and 64 rows, and 77 sizes of key from 1 to 1,025 bytes.
 - The failures' messages, and the sizes that `WrongKeySize` gives for an estimate.
 
 ## What's checked at run time

@@ -1,11 +1,12 @@
-// Times each call, and shows how many planted changes are found as the sketch gets wider, and
-// in a period that grew.
+// Times each call, and shows how many planted changes are found as the sketch gets wider, in a
+// period that grew, and just over the threshold.
 import movers { Dimension, Report, Shape, Sketch }
 import random
 
 const keys = 1_000_000
 const planted = 200
 const threshold = 1000
+const seeds = 20
 
 // Every key's count wobbles by up to 10. The first few also rise or fall, by 1,500 or more.
 fn planted_change(n: Int) -> Int {
@@ -63,6 +64,33 @@ fn measure_grown() {
   Console.print("  compared at the measured {growth}: {score(report)}")
 }
 
+// Plants changes of one size. How many are listed varies with the seed, so one seed can't say.
+fn measure_shares() {
+  wobbles = List.filled_by(seeds, at => {
+    var sketch = Sketch.new(u64(at + 1), Shape { key_size: 8 }), rng = random.new(1)
+    for n in 0..keys { sketch.add(key_of(n), rng.between(-10, 10)) }
+    sketch
+  })
+
+  Console.print("Changes of one size, with seeds 1 to {seeds}")
+  for size in [1100, 1200, 1300, 1400, 1500, 2000] {
+    found = wobbles.map(wobble => count_found(wobble, size))
+    share = F64(100 * found.sum()) / F64(seeds * planted)
+    Console.print("  {size}: found {share.to_fixed(1)}%, and of {planted} by seed {found}")
+  }
+}
+
+fn count_found(take sketch: Sketch, size: Int) -> Int {
+  for n in 0..planted { sketch.add(key_of(n), size * planted_change(n).sign()) }
+  report = sketch.report(threshold)
+  List
+    .filled_by(planted, n => {
+      listed = if planted_change(n) > 0 { report.risers } else { report.fallers }
+      listed.any(mover => mover.key == key_of(n))
+    })
+    .count(is_listed => is_listed)
+}
+
 fn score(report: Report) -> Text {
   truth = Map.of_pairs(List.filled_by(planted, n => (copy key_of(n)[..], planted_change(n))))
   listed = report.risers + report.fallers
@@ -74,4 +102,5 @@ fn score(report: Report) -> Text {
 fn main() {
   for columns in [64, 256, 1024, 4096] { measure(columns) }
   measure_grown()
+  measure_shares()
 }
