@@ -464,14 +464,6 @@ proof fn some_bit_is_clearest<B: Counters>(it: B, key: [u8], end: Int) {
   } else {
     // Either the clearest bit so far still is, or the new one is.
     some_bit_is_clearest(it, key, end - 1)
-    prove every at in 0..key.size {
-      every bit in 0..8 {
-        if it.is_clearest_before(key, at, bit, end - 1) {
-          it.is_clearest_before(key, at, bit, end)
-            or it.is_clearest_before(key, (end - 1) / 8, (end - 1) % 8, end)
-        }
-      }
-    }
   }
 }
 
@@ -501,6 +493,7 @@ internal proof fn one_neighbor_is_parted<B: Counters>(
           == own + if is_parted { 0 } else { theirs }
     }
   } by {
+    // Both sides of a bit come from these two counters.
     prove it.counter(:total) == own + theirs
     prove feeds(key, :ones(at, bit)) == is_set(key[at], bit)
   }

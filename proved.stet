@@ -329,14 +329,6 @@ pub fn show_true_change(
     }
   } by {
     it = sketch.bucket_at(row, home(seed, shape, key, row))
-    prove every part: Part {
-      it.counter(part)
-        == periods.counter(seed, shape, Cell { row, column: home(seed, shape, key, row), part })
-    } by {
-      prove it.counter(part)
-        == sketch.counter(Cell { row, column: home(seed, shape, key, row), part })
-    }
-
     figure_is_true(it, periods, seed, shape, key, row, goal)
   }
 
@@ -673,7 +665,6 @@ proof fn two_movers_divide(
 
   it = sketch.bucket_at(row, column)
   total = Cell { row, column, part: :total }
-  prove it.total == sketch.counter(total)
   removing_a_key(sketch.seed, sketch.shape, total, second, net)
   prove every at in 0..first.size {
     every bit in 0..8 {
@@ -866,8 +857,6 @@ proof fn steady_keys_cancel(periods: Periods, seed: u64, shape: Shape, cell: Cel
 
   if periods.period.size + periods.baseline.size > 0 {
     key = if periods.period.size > 0 { periods.period[0].key } else { periods.baseline[0].key }
-    removing_a_key(seed, shape, cell, key, periods.period)
-    removing_a_key(seed, shape, cell, key, periods.baseline)
     removing_a_change(periods, seed, shape, cell, key)
     steady_keys_cancel(periods.without(key), seed, shape, cell)
   }
