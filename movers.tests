@@ -289,7 +289,8 @@ test "a bucket that's read is still crowded if it hides a second mover" {
   expect sketch.report(201) == Report { ..empty_report, risers: [mover("up", 5000)] }
 }
 
-// Rule 8 leaves this out. Counting the first bucket would mean counting the second too.
+// The rule on crowding in NOTES.md leaves this out. Counting the first bucket would mean counting
+// the second too.
 test "a third key can make a hidden mover look like a change under the threshold" {
   hidden = sketch_with(single_bucket, [mover("a0", 5000), mover("a1", 200), mover("a3", -1)])
   harmless = sketch_with(single_bucket, [mover("a0", 5001), mover("a1", 199), mover("a2", -1)])
