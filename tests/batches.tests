@@ -70,6 +70,17 @@ test "the first key of another size is the one that's refused" {
   expect_refused(sketch_of([]), [entry(a, 0), entry(b, 0), short, long], wrong_size_at(2, 3))
 }
 
+test "a key's size is refused before its amount, and the mended batch can be sent again" {
+  bad = Entry { key: [0, 0, 1], amount: 1 << 62 }
+  var sketch = sketch_of([])
+  expect sketch.add(bad.key, bad.amount) fails WrongKeySize { expected: 4, found: 3 }
+
+  refusal = wrong_size_at(1, 3)
+  expect sketch.add_batch([entry(a, 40), bad]) fails refusal
+  sketch.add_batch([entry(a, 40), entry(b, 7)])
+  expect [a, b].map(n => sketch.estimate(key_of(n))) == [40, 7]
+}
+
 test "an overflow is refused even if a later entry would cancel it" {
   expect_refused(sketch_of([entry(a, max_count)]), [entry(a, 1), entry(a, -1)], overflow_at(0))
 }

@@ -1,4 +1,5 @@
 // Compares periods of different volume, as a caller would.
+import bytes
 import movers {
   Growth, Mismatch, Mover, NoMeasurableGrowth, Overflow, Report, Shape, Sketch, WrongKeySize,
 }
@@ -80,6 +81,23 @@ test "tiny counts can hide the growth, and a key that followed it is blamed" {
   expect growth == Growth.new(1, 1)
   expect period.compare(baseline, growth).report(100)
     == Report { ..quiet, risers: [mover(a, 3000)] }
+}
+
+// README.md warns of this. Rounding the small keys' counts puts the growth just over 13/10.
+test "a slight error in the measured growth blames a very large key" {
+  set_time_limit(120s)
+  var baseline = sketch_of([(0, 100_000_000)]), period = sketch_of([(0, 130_000_000)])
+  for n in 1..=50_000 {
+    count = 1000 + n % 1000
+    baseline.add(key_of(n), count)
+    period.add(key_of(n), (13 * count + 5) / 10)
+  }
+
+  growth = period.measure_growth(baseline)
+  expect growth == Growth.new(47_225, 36_326)
+  expect period.compare(baseline, growth).report(1000)
+    == Report { ..quiet, fallers: [mover(0, -3304)] }
+  expect period.compare(baseline, Growth.new(13, 10)).report(1000) == quiet
 }
 
 // Each of the first 3,500 keys has a burst on one day of the week. Every day has the same volume.
@@ -170,6 +188,27 @@ test "two halves that reach the threshold together crowd their bucket" {
 test "a period can be compared with an empty baseline" {
   comparison = sketch_of([(a, 5)]).compare(sketch_of([]), Growth.new(2, 1))
   expect comparison.report(1) == Report { ..quiet, risers: [mover(a, 5)] }
+}
+
+test "a comparison doesn't follow later adds to its sketches" {
+  var baseline = sketch_of([(a, 100)]), period = sketch_of([(a, 500)])
+  comparison = period.compare(baseline, Growth.new(2, 1))
+  period.add(key_of(a), 1000)
+  baseline.add(key_of(b), 300)
+  expect comparison.report(100) == Report { ..quiet, risers: [mover(a, 300)] }
+  expect period.compare(baseline, Growth.new(2, 1)).report(100)
+    == Report { ..quiet, risers: [mover(a, 1300)], fallers: [mover(b, -600)] }
+}
+
+test "a baseline of 64 rows can be saved, and then measured and compared against" {
+  tall = Shape { ..usual, rows: 64 }
+  saved = bytes.encode(sketch_of([(a, 100), (b, 200), (c, 300), (d, 400)], tall))
+  baseline = bytes.try_decode<Sketch>(saved) else panic("it can't be read")
+  period = sketch_of([(a, 200), (b, 400), (c, 600), (d, 50)], tall)
+  growth = period.measure_growth(baseline)
+  expect growth == Growth.new(2, 1)
+  expect period.compare(baseline, growth).report(100)
+    == Report { ..quiet, fallers: [mover(d, -750)] }
 }
 
 test "a key of another size has no estimate" {

@@ -38,6 +38,30 @@ test "a sketch of 65 rows is refused, even though an earlier version saved it" {
   expect (bytes.try_decode<Sketch>(saved_with_65_rows)?.shape.rows) is none
 }
 
+fn day_of_traffic(day: Int) -> Sketch {
+  var sketch = Sketch.new(1, Shape { key_size: 4 })
+  sketch.add(u32(0).be_bytes(), 1000)
+  sketch.add(u32(day).be_bytes(), 100 * day)
+  sketch
+}
+
+test "a rolling week can be saved between gaining a day and losing one" {
+  var old_week = day_of_traffic(1), expected = Sketch.new(1, Shape { key_size: 4 })
+  for day in 2..=7 { old_week = old_week.plus(day_of_traffic(day)) }
+  expected.add(u32(0).be_bytes(), 7000)
+  for day in 2..=8 { expected.add(u32(day).be_bytes(), 100 * day) }
+
+  saved = bytes.encode(old_week.plus(day_of_traffic(8)))
+  loaded = bytes.try_decode<Sketch>(saved) else panic("it can't be read")
+  new_week = loaded.minus(day_of_traffic(1))
+  expect new_week == expected
+  expect new_week.minus(old_week).report(100) == Report {
+    risers: [Mover { key: [0, 0, 0, 8], change: 800 }],
+    fallers: [Mover { key: [0, 0, 0, 1], change: -100 }],
+    crowded_buckets: 0,
+  }
+}
+
 fn small_saved_sketch() -> List<u8> {
   var sketch = Sketch.new(1, Shape { key_size: 1, rows: 2, columns: 2 })
   sketch.add("a", 100)

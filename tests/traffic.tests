@@ -1,5 +1,5 @@
 // Uses the package as a caller would, on thousands of keys.
-import movers { Mover, Shape, Sketch }
+import movers { Mover, Report, Shape, Sketch }
 import random
 
 const shape = Shape { key_size: 4, columns: 256 }
@@ -39,6 +39,18 @@ test "a change just over the threshold doesn't look like a quiet period" {
   report = changes.report(500)
   expect report.risers.is_empty() and report.fallers.is_empty()
   expect report.crowded_buckets > 0
+}
+
+// README.md warns of this. The riser outweighs its neighbors, but not by the threshold.
+test "a small fall in every other key can hide a riser, with no crowded bucket" {
+  set_time_limit(120s)
+  var sketch = Sketch.new(1, Shape { key_size: 4 })
+  for n in 1..=100_000 {
+    sketch.add(key_of(n), if n == 500 { 1200 } else { -7 })
+  }
+
+  expect sketch.report(1000) == Report { risers: [], fallers: [], crowded_buckets: 0 }
+  expect sketch.estimate(key_of(500)) == 934
 }
 
 test "a sketch with far too many movers says that it's crowded" {
