@@ -9,6 +9,8 @@ import ./bucket { Bucket, Counters, Part, Sign, feeds, fits, goes_as_far }
 import ./fraction_bucket { FractionBucket, can_compare, scaled_change }
 import ./growth { Ratio, is_median, is_mostly_positive, median_growth }
 import ./hashing { column_of, hash_key }
+import ./list_lemmas { count_grows, counts_agree, one_is_counted }
+import ./median { median }
 
 pub type Count = bucket.Count
 
@@ -514,38 +516,14 @@ fn Grid.median_figure(self, key: [u8]) -> Estimate {
       goes_as_far(figures[row], change) == @figure_reaches(row, key, change)
     }
 
-    counts_agree(figures, change, row => @figure_reaches(row, key, change))
+    counts_agree(
+      figures,
+      figure => goes_as_far(figure, change),
+      row => @figure_reaches(row, key, change),
+    )
   }
 
   median(figures)
-}
-
-// With an even number of figures, this is the number nearest to zero between the middle two.
-fn median(figures: [Estimate]) -> Estimate {
-  require figures.size > 0
-  claim every change: Int {
-    if change != 0 {
-      goes_as_far(result, change)
-        == (2 * figures.count(figure => goes_as_far(figure, change)) > figures.size)
-    }
-  }
-
-  sorted = figures.sorted()
-  (low, high) = (sorted[(figures.size - 1) / 2], sorted[figures.size / 2])
-  prove every change: Int {
-    if change != 0 {
-      goes_as_far(if change > 0 { low } else { high }, change)
-        == (2 * figures.count(figure => goes_as_far(figure, change)) > figures.size)
-    }
-  } by {
-    // Sorting doesn't change how many figures reach the change, and the middle two then decide it.
-    prove figures.count(figure => goes_as_far(figure, change))
-      == sorted.count(figure => goes_as_far(figure, change))
-    rank_bounds_count(sorted, (figures.size - 1) / 2, change)
-    rank_bounds_count(sorted, figures.size / 2, change)
-  }
-
-  if low > 0 { low } else if high < 0 { high } else { 0 }
 }
 
 fn check_size(key: [u8], shape: Shape) fails WrongKeySize {
@@ -899,13 +877,6 @@ internal proof fn crowd_is_counted(sketch: Sketch, row: Int, column: Int, thresh
   }
 }
 
-proof fn one_is_counted(size: Int, at: Int, is_counted: fn(Int) -> Bool) {
-  require 0 <= at < size, is_counted(at)
-  claim range_list(0, size).count(is_counted) > 0
-
-  prove range_list(0, size)[at] == at
-}
-
 // There's room for an amount exactly when every counter would still fit.
 internal proof fn room_is_in_counters(sketch: Sketch, key: [u8], amount: Int) {
   spec has_room = fits(amount) and every cell: Cell {
@@ -978,34 +949,6 @@ proof fn limit_covers_buckets(sketch: Sketch, limit: Int) {
   } by {
     prove sketch.counter(Cell { row, column, part: :ones(at, bit) }).abs() <= limit
   }
-}
-
-// In a sorted list, the figures that reach a change are all at one end.
-proof fn rank_bounds_count(sorted: [Estimate], rank: Int, change: Int) {
-  require 0 <= rank < sorted.size, sorted.sorted((a, b) => a < b)
-
-  spec reached = sorted.count(figure => goes_as_far(figure, change))
-  claim if change > 0 { (sorted[rank] >= change) == (reached >= sorted.size - rank) }
-  claim if change < 0 { (sorted[rank] <= change) == (reached > rank) }
-
-  count_join(sorted[..rank], sorted[rank..], figure => goes_as_far(figure, change))
-  count_join(sorted[..rank + 1], sorted[rank + 1..], figure => goes_as_far(figure, change))
-}
-
-proof fn counts_agree(figures: [Estimate], change: Int, reaches: fn(Int) -> Bool) {
-  require every row in 0..figures.size { goes_as_far(figures[row], change) == reaches(row) }
-  claim figures.count(figure => goes_as_far(figure, change))
-    == range_list(0, figures.size).count(reaches)
-}
-
-internal proof fn count_grows(rows: [Int], narrow: fn(Int) -> Bool, wide: fn(Int) -> Bool) {
-  require every row in rows {
-    if narrow(row) { wide(row) }
-  }
-
-  claim rows.count(narrow) <= rows.count(wide)
-
-  if rows.size > 0 { count_grows(rows[..rows.size - 1], narrow, wide) }
 }
 
 // A row that supports a change has a figure that reaches it.

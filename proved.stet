@@ -2,10 +2,11 @@
 import bytes
 import ./movers {
   Cell, Entry, Estimate, Growth, Overflow, RefusedEntry, Threshold, WrongKeySize, Report, Shape,
-  Sketch, count_grows, home, is_counted_in, lists, total_in,
+  Sketch, home, is_counted_in, lists, total_in,
 }
 import ./growth { Ratio }
 import ./bucket { Bit, Counters, Part, feeds, fits, goes_as_far, is_set }
+import ./list_lemmas { count_grows }
 
 pub type Event = Entry
 

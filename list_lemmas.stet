@@ -1,0 +1,28 @@
+// Lemmas about counting the items of plain lists.
+
+internal proof fn one_is_counted(size: Int, at: Int, is_counted: fn(Int) -> Bool) {
+  require 0 <= at < size, is_counted(at)
+  claim range_list(0, size).count(is_counted) > 0
+
+  prove range_list(0, size)[at] == at
+}
+
+internal proof fn count_grows(items: [Int], narrow: fn(Int) -> Bool, wide: fn(Int) -> Bool) {
+  require every item in items {
+    if narrow(item) { wide(item) }
+  }
+
+  claim items.count(narrow) <= items.count(wide)
+
+  if items.size > 0 { count_grows(items[..items.size - 1], narrow, wide) }
+}
+
+// Items can be counted by their values or by their positions.
+internal proof fn counts_agree<T: Exact>(
+  items: [T],
+  by_value: fn(T) -> Bool,
+  by_position: fn(Int) -> Bool,
+) {
+  require every at in 0..items.size { by_value(items[at]) == by_position(at) }
+  claim items.count(by_value) == range_list(0, items.size).count(by_position)
+}
