@@ -12,6 +12,8 @@ import ./hashing { column_of, hash_key }
 import ./list_lemmas { count_grows, counts_agree, one_is_counted }
 import ./median { median }
 
+part movers/counters, movers/estimates, movers/reports
+
 pub type Count = bucket.Count
 
 // No amount or counter can be further from zero than this, which is 2^62 - 1.
@@ -370,162 +372,6 @@ pub fn Comparison.report(self, threshold: Threshold) -> Report {
   @grid().report(threshold)
 }
 
-internal fn Comparison.grid(self) -> Grid<FractionBucket> {
-  Grid { seed: @seed, shape: @shape, rows: @rows }
-}
-
-internal fn Sketch.grid(self) -> Grid<Bucket> { Grid { seed: @seed, shape: @shape, rows: @rows } }
-
-// Borrows rows of any kind of bucket, so that there's one set of rules for reading them.
-internal type Grid<B: Counters> { seed: u64, shape: Shape, rows: [List<B>] }
-  claim @rows.size == @shape.rows
-  claim every buckets in @rows { buckets.size == @shape.columns }
-  claim every buckets in @rows {
-    every it in buckets { it.key_size() == @shape.key_size }
-  }
-
-fn Grid.report(self, threshold: Threshold) -> Report {
-  claim @is_report(result, threshold)
-
-  var candidates = Set<List<u8>>(), crowded_buckets = 0
-  for row in 0..@shape.rows {
-    invariant every key: List<u8> {
-      candidates.has(key) == any r in 0..row { @is_read_in(r, key, threshold) }
-    }
-
-    invariant crowded_buckets
-      == range_list(0, row).sum(r => @crowds_in(r, @shape.columns, threshold))
-
-    spec earlier_keys = candidates
-    spec earlier_crowds = crowded_buckets
-    for column in 0..@shape.columns {
-      invariant every key: List<u8> {
-        candidates.has(key)
-          == (earlier_keys.has(key)
-            or (@is_read_in(row, key, threshold) and home(@seed, @shape, key, row) < column))
-      }
-
-      invariant crowded_buckets == earlier_crowds + @crowds_in(row, column, threshold)
-
-      bucket = @rows[row][column]
-      if bucket.is_quiet(threshold) { continue }
-      key = @decoded_key(row, column)
-      is_explained = key is some(found) and explains(found, bucket, threshold)
-      if not is_explained { crowded_buckets += 1 }
-
-      // Other rows may support a key that was read from a crowded bucket.
-      if key is some(found) { candidates.add(found) }
-    }
-  }
-
-  Report {
-    risers: @movers_among(candidates, threshold),
-    fallers: @movers_among(candidates, -threshold),
-    crowded_buckets,
-  }
-}
-
-// Whether one key accounts for all that moved in a bucket. If its neighbors take away its support,
-// or move as far as the threshold themselves, a mover may go unlisted.
-fn explains<B: Counters>(key: [u8], it: B, threshold: Threshold) -> Bool {
-  proved require key.size == it.key_size()
-
-  (it.supports(key, threshold) or it.supports(key, -threshold)) and not it.is_divided(threshold)
-}
-
-// Returns the key that a bucket spells, if it hashes back to that bucket. A mixture of several keys
-// seldom does.
-fn Grid.decoded_key(self, row: Size, column: Size) -> List<u8>? {
-  require row < @shape.rows, column < @shape.columns
-  claim if result is some(key) { @decodes_to(row, column, key) }
-  claim every key: List<u8> {
-    if @decodes_to(row, column, key) { result == some(key) }
-  }
-
-  key = try @rows[row][column].spelled_key()
-  if column_of(hash_key(@seed, key), row, @shape.columns) == column { key } else { none }
-}
-
-// Lists the candidates for which most rows support the given change, with the largest first.
-fn Grid.movers_among(self, candidates: Set<List<u8>>, change: Int) -> List<Mover> {
-  proved require change != 0
-  proved require every key in candidates { key.size == @shape.key_size }
-  claim every key: List<u8> {
-    lists(result, key) == (candidates.has(key) and @has_majority(key, change))
-  }
-
-  claim every mover in result { @is_estimate(mover.key, mover.change) }
-  claim every mover in result { goes_as_far(mover.change, change) }
-  claim is_in_order(result) and result.all_distinct(mover => mover.key)
-
-  var movers = List<Mover>()
-  for key in candidates {
-    invariant every mover in movers {
-      candidates.has(mover.key) and @has_majority(mover.key, change)
-    }
-
-    invariant every mover in movers {
-      not _rest.has(mover.key) and @is_estimate(mover.key, mover.change)
-    }
-
-    invariant every mover in movers { goes_as_far(mover.change, change) }
-    invariant movers.all_distinct(mover => mover.key)
-    invariant every k in candidates {
-      if not _rest.has(k) and @has_majority(k, change) { lists(movers, k) }
-    }
-
-    prove if @has_majority(key, change) { @most_figures_reach(key, change) } by {
-      support_moves_figures(self, key, change)
-    }
-
-    if @is_supported(key, change) { movers.push(Mover { key, change: @median_figure(key) }) }
-  }
-
-  movers.sorted_by(mover => (-mover.change.abs(), mover.key[..]))
-}
-
-fn Grid.is_supported(self, key: [u8], change: Int) -> Bool {
-  require key.size == @shape.key_size
-  claim result == @has_majority(key, change)
-
-  hash = hash_key(@seed, key)
-  var supporters = 0
-  for row, buckets in @rows {
-    invariant supporters == range_list(0, row).count(r => @is_backed_in(r, key, change))
-
-    if buckets[column_of(hash, row, @shape.columns)].supports(key, change) { supporters += 1 }
-  }
-
-  supporters > @shape.rows / 2
-}
-
-fn Grid.median_figure(self, key: [u8]) -> Estimate {
-  require key.size == @shape.key_size
-  claim @is_estimate(key, result)
-
-  hash = hash_key(@seed, key)
-  figures =
-    List.filled_by(@shape.rows, row => @rows[row][column_of(hash, row, @shape.columns)].figure(key))
-  prove every change: Int {
-    if change != 0 {
-      figures.count(figure => goes_as_far(figure, change))
-        == range_list(0, @shape.rows).count(row => @figure_reaches(row, key, change))
-    }
-  } by {
-    prove every row in 0..@shape.rows {
-      goes_as_far(figures[row], change) == @figure_reaches(row, key, change)
-    }
-
-    counts_agree(
-      figures,
-      figure => goes_as_far(figure, change),
-      row => @figure_reaches(row, key, change),
-    )
-  }
-
-  median(figures)
-}
-
 fn check_size(key: [u8], shape: Shape) fails WrongKeySize {
   if key.size != shape.key_size {
     fail WrongKeySize { expected: shape.key_size, found: key.size }
@@ -534,37 +380,9 @@ fn check_size(key: [u8], shape: Shape) fails WrongKeySize {
 
 // The claims are written in terms of these definitions.
 
-// Names one of a sketch's counters.
-internal data Cell { row: Size, column: Size, part: Part }
-
-internal spec fn Sketch.counter(self, cell: Cell) -> Int {
-  if cell.row < @rows.size and cell.column < @rows[cell.row].size {
-    @rows[cell.row][cell.column].counter(cell.part)
-  } else {
-    0
-  }
-}
-
-// Whether a counter includes a key's amounts.
-internal spec fn is_counted_in(seed: u64, shape: Shape, key: [u8], cell: Cell) -> Bool {
-  cell.row < shape.rows
-    and cell.column == home(seed, shape, key, cell.row)
-    and feeds(key, cell.part)
-}
-
-// The column that a key hashes to.
-internal spec fn home(seed: u64, shape: Shape, key: [u8], row: Size) -> Int {
-  column_of(hash_key(seed, key), row, shape.columns)
-}
-
 spec fn Sketch.can_hold(self, key: [u8], amount: Int) -> Bool {
   fits(amount)
     and every row, buckets in @rows { buckets[home(@seed, @shape, key, row)].can_hold(key, amount) }
-}
-
-// Adds up the amounts of all the keys that a counter includes.
-internal spec fn total_in(seed: u64, shape: Shape, cell: Cell, entries: [Entry]) -> Int {
-  entries.sum(entry => if is_counted_in(seed, shape, entry.key, cell) { entry.amount } else { 0 })
 }
 
 // Whether this is an earlier sketch with these entries added, and nothing else.
@@ -652,163 +470,6 @@ internal spec fn Grid.holds_changes(
   }
 }
 
-// All that a report promises: which keys it lists, their changes, their order, and the crowds.
-internal spec fn Grid.is_report(self, report: Report, threshold: Int) -> Bool {
-  (every key: List<u8> {
-    lists(report.risers, key) == (@is_read(key, threshold) and @has_majority(key, threshold))
-  })
-    and (every key: List<u8> {
-      lists(report.fallers, key) == (@is_read(key, threshold) and @has_majority(key, -threshold))
-    })
-    and (every mover in report.risers {
-      @is_estimate(mover.key, mover.change) and mover.change >= threshold
-    })
-    and (every mover in report.fallers {
-      @is_estimate(mover.key, mover.change) and mover.change <= -threshold
-    })
-    and is_in_order(report.risers)
-    and is_in_order(report.fallers)
-    and (report.risers + report.fallers).all_distinct(mover => mover.key)
-    and report.crowded_buckets
-      == range_list(0, @shape.rows).sum(row => @crowds_in(row, @shape.columns, threshold))
-}
-
-internal spec fn lists(movers: [Mover], key: [u8]) -> Bool {
-  any mover in movers { mover.key == key }
-}
-
-// Larger changes come first, and equal ones are in the order of their keys' bytes.
-spec fn is_in_order(movers: [Mover]) -> Bool {
-  every later in 0..movers.size {
-    every earlier in 0..later {
-      movers[earlier].change.abs() > movers[later].change.abs()
-        or (movers[earlier].change == movers[later].change
-          and movers[earlier].key < movers[later].key)
-    }
-  }
-}
-
-// Whether a bucket spells a key that hashes back to it.
-spec fn Grid.decodes_to(self, row: Int, column: Int, key: [u8]) -> Bool {
-  0 <= row < @rows.size
-    and column == home(@seed, @shape, key, row)
-    and @rows[row][column].spells(key)
-}
-
-internal spec fn Grid.is_read_in(self, row: Int, key: [u8], threshold: Int) -> Bool {
-  0 <= row < @rows.size
-    and @decodes_to(row, home(@seed, @shape, key, row), key)
-    and not @rows[row][home(@seed, @shape, key, row)].stays_under(threshold)
-}
-
-internal spec fn Grid.is_read(self, key: [u8], threshold: Int) -> Bool {
-  any row in 0..@shape.rows { @is_read_in(row, key, threshold) }
-}
-
-internal spec fn Grid.is_backed_in(self, row: Int, key: [u8], change: Int) -> Bool {
-  0 <= row < @rows.size and @rows[row][home(@seed, @shape, key, row)].backs(key, change)
-}
-
-internal spec fn Grid.has_majority(self, key: [u8], change: Int) -> Bool {
-  2 * range_list(0, @shape.rows).count(row => @is_backed_in(row, key, change)) > @shape.rows
-}
-
-// Whether a key's exact figure in one row goes as far as a change.
-internal spec fn Grid.figure_reaches(self, row: Int, key: [u8], change: Int) -> Bool {
-  0 <= row < @rows.size and @rows[row][home(@seed, @shape, key, row)].figure_reaches(key, change)
-}
-
-// Whether that figure, rounded toward zero, is the change.
-internal spec fn Grid.figure_rounds_to(self, row: Int, key: [u8], change: Int) -> Bool {
-  every goal: Int {
-    if goal != 0 { @figure_reaches(row, key, goal) == goes_as_far(change, goal) }
-  }
-}
-
-internal spec fn Grid.most_figures_round_to(self, key: [u8], change: Int) -> Bool {
-  2 * range_list(0, @shape.rows).count(row => @figure_rounds_to(row, key, change)) > @shape.rows
-}
-
-internal spec fn Grid.most_figures_reach(self, key: [u8], change: Int) -> Bool {
-  2 * range_list(0, @shape.rows).count(row => @figure_reaches(row, key, change)) > @shape.rows
-}
-
-// An estimate goes exactly as far from zero as more than half of the key's figures do. That's their
-// median, or for an even number of rows, the number nearest to zero between the middle two.
-internal spec fn Grid.is_estimate(self, key: [u8], estimate: Int) -> Bool {
-  every change: Int {
-    if change != 0 {
-      goes_as_far(estimate, change) == @most_figures_reach(key, change)
-    }
-  }
-}
-
-// Whether a bucket moved as far as the threshold, and no one key of its own accounts for that.
-internal spec fn Grid.is_crowded(self, row: Int, column: Int, threshold: Int) -> Bool {
-  if not (0 <= row < @rows.size and 0 <= column < @shape.columns) { return false }
-  it = @rows[row][column]
-  not it.stays_under(threshold)
-    and (it.moves_on_both_sides(threshold) or not any key: List<u8> {
-      @decodes_to(row, column, key) and (it.backs(key, threshold) or it.backs(key, -threshold))
-    })
-}
-
-// Counts the crowded buckets among the first columns of a row.
-spec fn Grid.crowds_in(self, row: Int, columns: Int, threshold: Int) -> Int {
-  range_list(0, columns).count(column => @is_crowded(row, column, threshold))
-}
-
-// A sketch holds nothing but its seed, its shape and its counters.
-internal proof fn counters_decide(a: Sketch, b: Sketch) {
-  require a.seed == b.seed, a.shape == b.shape
-  require every cell: Cell { a.counter(cell) == b.counter(cell) }
-  claim a == b
-
-  prove every row in 0..a.rows.size {
-    every column in 0..a.rows[row].size { a.rows[row][column] == b.rows[row][column] }
-  } by {
-    prove every part: Part {
-      a.rows[row][column].counter(part) == b.rows[row][column].counter(part)
-    } by {
-      prove a.counter(Cell { row, column, part }) == b.counter(Cell { row, column, part })
-    }
-
-    bucket.counters_decide(a.rows[row][column], b.rows[row][column])
-  }
-}
-
-internal spec fn Sketch.bucket_at(self, row: Int, column: Int) -> Bucket {
-  require 0 <= row < @shape.rows, 0 <= column < @shape.columns
-
-  @rows[row][column]
-}
-
-internal spec fn Comparison.bucket_at(self, row: Int, column: Int) -> FractionBucket {
-  require 0 <= row < @shape.rows, 0 <= column < @shape.columns
-
-  @rows[row][column]
-}
-
-// A sketch whose counters are all zero has no key to read, and no crowded bucket.
-internal proof fn zeros_are_quiet(sketch: Sketch, threshold: Threshold) {
-  require every cell: Cell { sketch.counter(cell) == 0 }
-  claim every key: List<u8> { not sketch.grid().is_read(key, threshold) }
-  claim range_list(0, sketch.shape.rows)
-      .sum(row => sketch.grid().crowds_in(row, sketch.shape.columns, threshold))
-    == 0
-
-  prove every row in 0..sketch.shape.rows {
-    every column in 0..sketch.shape.columns { sketch.rows[row][column].stays_under(threshold) }
-  } by {
-    prove sketch.counter(Cell { row, column, part: :total }) == 0
-    prove every at in 0..sketch.shape.key_size {
-      every bit in 0..8 { sketch.rows[row][column].counter(:ones(at, bit)) == 0 }
-    } by {
-      prove sketch.counter(Cell { row, column, part: :ones(at, bit) }) == 0
-    }
-  }
-}
-
 // Counters that are all in proportion can be compared, since every change is zero.
 internal proof fn proportional_counters_compare(period: Sketch, baseline: Sketch, growth: Growth) {
   require period.shape == baseline.shape
@@ -857,23 +518,6 @@ internal proof fn no_changes_are_quiet(
 
   prove every row in 0..grid.shape.rows {
     every column in 0..grid.shape.columns { grid.rows[row][column].stays_under(threshold) }
-  }
-}
-
-// One crowded bucket is enough to show in a report's count.
-internal proof fn crowd_is_counted(sketch: Sketch, row: Int, column: Int, threshold: Int) {
-  claim if sketch.grid().is_crowded(row, column, threshold) {
-    range_list(0, sketch.shape.rows)
-        .sum(r => sketch.grid().crowds_in(r, sketch.shape.columns, threshold))
-      > 0
-  }
-
-  if sketch.grid().is_crowded(row, column, threshold) {
-    (rows, columns) = (range_list(0, sketch.shape.rows), sketch.shape.columns)
-    one_is_counted(columns, column, c => sketch.grid().is_crowded(row, c, threshold))
-
-    // No other row's count can take that away.
-    sum_without(rows, row, r => sketch.grid().crowds_in(r, columns, threshold))
   }
 }
 
@@ -926,74 +570,4 @@ internal proof fn small_counters_combine(a: Sketch, a_limit: Int, b: Sketch, b_l
 
   limit_covers_buckets(a, a_limit)
   limit_covers_buckets(b, b_limit)
-}
-
-proof fn limit_covers_buckets(sketch: Sketch, limit: Int) {
-  require every cell: Cell { sketch.counter(cell).abs() <= limit }
-  claim limit >= 0 by {
-    prove sketch.counter(Cell { row: 0, column: 0, part: :total }).abs() <= limit
-  }
-
-  claim every row in 0..sketch.shape.rows {
-    every column in 0..sketch.shape.columns { sketch.rows[row][column].total.abs() <= limit }
-  } by {
-    prove sketch.counter(Cell { row, column, part: :total }).abs() <= limit
-  }
-
-  claim every row in 0..sketch.shape.rows {
-    every column in 0..sketch.shape.columns {
-      every at in 0..sketch.shape.key_size {
-        every bit in 0..8 { sketch.rows[row][column].ones[at][bit].abs() <= limit }
-      }
-    }
-  } by {
-    prove sketch.counter(Cell { row, column, part: :ones(at, bit) }).abs() <= limit
-  }
-}
-
-// A row that supports a change has a figure that reaches it.
-proof fn support_moves_figures<B: Counters>(grid: Grid<B>, key: [u8], change: Int) {
-  require key.size == grid.shape.key_size
-  claim if grid.has_majority(key, change) { grid.most_figures_reach(key, change) }
-
-  prove every row in 0..grid.shape.rows {
-    if grid.is_backed_in(row, key, change) { grid.figure_reaches(row, key, change) }
-  } by {
-    bucket.figure_is_an_own_side(grid.rows[row][home(grid.seed, grid.shape, key, row)], key, change)
-  }
-
-  count_grows(
-    range_list(0, grid.shape.rows),
-    row => grid.is_backed_in(row, key, change),
-    row => grid.figure_reaches(row, key, change),
-  )
-}
-
-// If most rows' figures round to the same change, that's the estimate.
-internal proof fn majority_decides<B: Counters>(grid: Grid<B>, key: [u8], change: Int) {
-  require grid.most_figures_round_to(key, change)
-  claim every estimate: Estimate {
-    if grid.is_estimate(key, estimate) { estimate == change }
-  } by {
-    rows = range_list(0, grid.shape.rows)
-    if change != 0 {
-      // No estimate reaches the ends of an Int, so that rules out a change beyond them too.
-      goal = max(Int.min_value(), min(change, Int.max_value()))
-      count_grows(
-        rows,
-        row => grid.figure_rounds_to(row, key, change),
-        row => grid.figure_reaches(row, key, goal),
-      )
-      prove grid.most_figures_reach(key, goal)
-    }
-
-    if estimate != 0 {
-      prove grid.most_figures_reach(key, estimate)
-      counts_overlap(
-        rows,
-        row => grid.figure_rounds_to(row, key, change),
-        row => grid.figure_reaches(row, key, estimate),
-      )
-    }
-  }
 }
