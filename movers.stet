@@ -12,7 +12,10 @@ import ./hashing { column_of, hash_key }
 import ./list_lemmas { count_grows, counts_agree, one_is_counted }
 import ./median { median }
 
-part movers/counters, movers/estimates, movers/reports
+// This file has all the public types and calls. Each part has the private code of one subject, the
+// definitions that its claims use, and its lemmas.
+part movers/adding, movers/batches, movers/combining, movers/comparing, movers/counters
+part movers/estimates, movers/reports
 
 pub type Count = bucket.Count
 
@@ -200,26 +203,6 @@ pub fn Sketch.add_batch(edit self, entries: [Entry]) fails RefusedEntry {
   }
 }
 
-// Undoes the entries that were just added. Going backward, each counter only returns to values that
-// it held before, so none can overflow.
-fn Sketch.take_back(edit self, added: [Entry], start: ProofOnly<Sketch>) {
-  proved require @is_after(start, added), start.admits_first(added, added.size)
-  claim self == start
-
-  for at, entry in reverse added {
-    invariant @is_after(start, added[..at])
-
-    prove start.admits(added, at) and (at == 0 or start.admits(added, at - 1))
-    prove @can_hold(entry.key, -entry.amount) by {
-      room_is_in_counters(self, entry.key, -entry.amount)
-    }
-
-    @add(entry.key, -entry.amount) catch _ { never }
-  }
-
-  proof counters_decide(self, start)
-}
-
 // Returns the sketch of each key's net change since an earlier period.
 pub fn Sketch.minus(self, earlier: Sketch) -> Sketch fails Mismatch | Overflow {
   claim (fails Mismatch.different_seeds) == (@seed != earlier.seed)
@@ -246,37 +229,6 @@ pub fn Sketch.plus(self, other: Sketch) -> Sketch fails Mismatch | Overflow {
   }
 
   @combined(other, :plus)
-}
-
-fn Sketch.combined(self, other: Sketch, sign: Sign) -> Sketch fails Mismatch | Overflow {
-  claim if @seed != other.seed {
-    fails Mismatch.different_seeds
-  } else if @shape != other.shape {
-    fails Mismatch.different_shapes
-  } else if @can_combine(other, sign) {
-    succeeds
-  } else {
-    fails Overflow
-  }
-
-  claim if succeeds { result.seed == @seed and result.shape == @shape }
-  claim if succeeds {
-    every cell: Cell {
-      result.counter(cell) == @counter(cell) + sign.factor * other.counter(cell)
-    }
-  }
-
-  @check_match(other)
-  rows = List.filled_by(@shape.rows, row => List.filled_by(@shape.columns, column => {
-    @rows[row][column].combined(other.rows[row][column], sign) else fail Overflow {}
-  }))
-
-  Sketch { seed: @seed, shape: @shape, rows }
-}
-
-fn Sketch.check_match(self, other: Sketch) fails Mismatch {
-  if other.seed != @seed { fail Mismatch.different_seeds }
-  if other.shape != @shape { fail Mismatch.different_shapes }
 }
 
 // Compares periods of different volume. A key's change is its count here, less the growth times its
@@ -378,196 +330,7 @@ fn check_size(key: [u8], shape: Shape) fails WrongKeySize {
   }
 }
 
-// The claims are written in terms of these definitions.
-
-spec fn Sketch.can_hold(self, key: [u8], amount: Int) -> Bool {
-  fits(amount)
-    and every row, buckets in @rows { buckets[home(@seed, @shape, key, row)].can_hold(key, amount) }
-}
-
-// Whether this is an earlier sketch with these entries added, and nothing else.
-internal spec fn Sketch.is_after(self, start: Sketch, entries: [Entry]) -> Bool {
-  @seed == start.seed and @shape == start.shape and every cell: Cell {
-    @counter(cell) == start.counter(cell) + total_in(start.seed, start.shape, cell, entries)
-  }
-}
-
-// Whether the entry at a position would be accepted, once those before it had been added.
-internal spec fn Sketch.admits(self, entries: [Entry], at: Int) -> Bool {
-  0 <= at < entries.size
-    and entries[at].key.size == @shape.key_size
-    and fits(entries[at].amount)
-    and every cell: Cell {
-      fits(@counter(cell) + total_in(@seed, @shape, cell, entries[..at + 1]))
-    }
-}
-
-internal spec fn Sketch.admits_first(self, entries: [Entry], count: Int) -> Bool {
-  every at in 0..count { @admits(entries, at) }
-}
-
-// Whether a failure names the first entry that wouldn't be accepted, and says why. A key of the
-// wrong size is refused for that, whatever its amount.
-internal spec fn Sketch.is_first_refusal(self, entries: [Entry], refused: RefusedEntry) -> Bool {
-  at = refused.position
-  if at >= entries.size { return false }
-  size = entries[at].key.size
-  @admits_first(entries, at) and not @admits(entries, at) and match refused.reason {
-    :wrong_key_size(it) =>
-      size != @shape.key_size and it.expected == @shape.key_size and it.found == size
-    :overflow(_) => size == @shape.key_size
-  }
-}
-
-spec fn Sketch.can_combine(self, other: Sketch, sign: Sign) -> Bool {
-  @shape == other.shape and every row in 0..@shape.rows {
-    every column in 0..@shape.columns {
-      @rows[row][column].can_combine(other.rows[row][column], sign)
-    }
-  }
-}
-
-spec fn Sketch.can_compare_with(self, baseline: Sketch, growth: Growth) -> Bool {
-  @shape == baseline.shape and every row in 0..@shape.rows {
-    every column in 0..@shape.columns {
-      can_compare(@rows[row][column], baseline.rows[row][column], growth)
-    }
-  }
-}
-
-// The growth of every bucket, in all rows, whose total in the baseline is above zero.
-internal spec fn Sketch.ratios_to(self, baseline: Sketch) -> [Ratio] {
-  range_list(0, @shape.rows).flat_map(row => @ratios_in(baseline, row, @shape.columns))
-}
-
-// The same, among the first columns of a row.
-spec fn Sketch.ratios_in(self, baseline: Sketch, row: Int, columns: Int) -> [Ratio] {
-  range_list(0, columns).flat_map(column => {
-    (now, then) = (@total_at(row, column), baseline.total_at(row, column))
-    if then > 0 { [Ratio { numerator: now, denominator: then }] } else { [] }
-  })
-}
-
-spec fn Sketch.total_at(self, row: Int, column: Int) -> Count {
-  if 0 <= row < @rows.size and 0 <= column < @rows[row].size { @rows[row][column].total } else { 0 }
-}
-
-// Whether each counter is exactly the period's, less the growth times the baseline's.
-internal spec fn Grid.holds_changes(
-  self,
-  period: Sketch,
-  baseline: Sketch,
-  growth: Growth,
-) -> Bool {
-  @seed == period.seed and @shape == period.shape and every row in 0..@shape.rows {
-    every column in 0..@shape.columns {
-      it = @rows[row][column]
-      it.denominator() == growth.denominator and every part: Part {
-        cell = Cell { row, column, part }
-        it.counter(part) == scaled_change(period.counter(cell), baseline.counter(cell), growth)
-      }
-    }
-  }
-}
-
-// Counters that are all in proportion can be compared, since every change is zero.
-internal proof fn proportional_counters_compare(period: Sketch, baseline: Sketch, growth: Growth) {
-  require period.shape == baseline.shape
-  require every cell: Cell {
-    scaled_change(period.counter(cell), baseline.counter(cell), growth) == 0
-  }
-
-  claim period.can_compare_with(baseline, growth)
-
-  prove every row in 0..period.shape.rows {
-    every column in 0..period.shape.columns {
-      can_compare(period.rows[row][column], baseline.rows[row][column], growth)
-    }
-  } by {
-    total = Cell { row, column, part: :total }
-    prove scaled_change(period.counter(total), baseline.counter(total), growth) == 0
-    (now, then) = (period.rows[row][column], baseline.rows[row][column])
-    prove every at in 0..period.shape.key_size {
-      every bit in 0..8 {
-        scaled_change(now.ones[at][bit], then.ones[at][bit], growth) == 0
-      }
-    } by {
-      ones = Cell { row, column, part: :ones(at, bit) }
-      prove scaled_change(period.counter(ones), baseline.counter(ones), growth) == 0
-    }
-  }
-}
-
-// Their comparison has no key to read, and no crowded bucket.
-internal proof fn no_changes_are_quiet(
-  grid: Grid<FractionBucket>,
-  period: Sketch,
-  baseline: Sketch,
-  growth: Growth,
-  threshold: Threshold,
-) {
-  require grid.holds_changes(period, baseline, growth)
-  require every cell: Cell {
-    scaled_change(period.counter(cell), baseline.counter(cell), growth) == 0
-  }
-
-  claim every key: List<u8> { not grid.is_read(key, threshold) }
-  claim range_list(0, grid.shape.rows)
-      .sum(row => grid.crowds_in(row, grid.shape.columns, threshold))
-    == 0
-
-  prove every row in 0..grid.shape.rows {
-    every column in 0..grid.shape.columns { grid.rows[row][column].stays_under(threshold) }
-  }
-}
-
-// There's room for an amount exactly when every counter would still fit.
-internal proof fn room_is_in_counters(sketch: Sketch, key: [u8], amount: Int) {
-  spec has_room = fits(amount) and every cell: Cell {
-    fits(
-      sketch.counter(cell)
-        + if is_counted_in(sketch.seed, sketch.shape, key, cell) { amount } else { 0 }
-    )
-  }
-
-  claim if key.size == sketch.shape.key_size { sketch.can_hold(key, amount) == has_room }
-
-  if key.size == sketch.shape.key_size and has_room {
-    prove every row in 0..sketch.shape.rows {
-      sketch.rows[row][home(sketch.seed, sketch.shape, key, row)].can_hold(key, amount)
-    } by {
-      column = home(sketch.seed, sketch.shape, key, row)
-      prove fits(sketch.counter(Cell { row, column, part: :total }) + amount)
-      prove every at in 0..key.size {
-        every bit in 0..8 {
-          if bucket.is_set(key[at], bit) { fits(sketch.rows[row][column].ones[at][bit] + amount) }
-        }
-      } by {
-        ones = Cell { row, column, part: :ones(at, bit) }
-        prove if is_counted_in(sketch.seed, sketch.shape, key, ones) {
-          fits(sketch.counter(ones) + amount)
-        }
-      }
-    }
-  }
-}
-
-// There's room for an amount if there would be in the fullest counter.
-internal proof fn small_counters_hold(sketch: Sketch, limit: Int, key: [u8], amount: Int) {
-  require every cell: Cell { sketch.counter(cell).abs() <= limit }
-  claim if key.size == sketch.shape.key_size and fits(limit + amount.abs()) {
-    sketch.can_hold(key, amount)
-  }
-
-  limit_covers_buckets(sketch, limit)
-}
-
-// Two sketches can be subtracted if their fullest counters could be added.
-internal proof fn small_counters_combine(a: Sketch, a_limit: Int, b: Sketch, b_limit: Int) {
-  require every cell: Cell { a.counter(cell).abs() <= a_limit }
-  require every cell: Cell { b.counter(cell).abs() <= b_limit }
-  claim if a.shape == b.shape and fits(a_limit + b_limit) { a.can_combine(b, :minus) }
-
-  limit_covers_buckets(a, a_limit)
-  limit_covers_buckets(b, b_limit)
+fn Sketch.check_match(self, other: Sketch) fails Mismatch {
+  if other.seed != @seed { fail Mismatch.different_seeds }
+  if other.shape != @shape { fail Mismatch.different_shapes }
 }
