@@ -123,13 +123,7 @@ internal trait Counters {
   moved(self, at: Int, bit: Bit, value: Bool) -> Self.Numerator uses nothing
     proved require 0 <= at < @key_size()
 
-  // Rounds toward zero, so the result reaches a whole number exactly when the total does.
-  rounded_total(self) -> Count uses nothing
-    claim every change: Int {
-      if change != 0 { goes_as_far(result, change) == @total_reaches(change) }
-    }
-
-  // A side is rounded in the same way.
+  // Rounds toward zero, so the result reaches a whole number exactly when the side does.
   rounded_side(self, at: Int, bit: Bit, value: Bool) -> Estimate uses nothing
     proved require 0 <= at < @key_size()
     claim every change: Int {
@@ -147,7 +141,6 @@ pub Bucket is Counters {
   fn key_size(self) -> Size { @ones.size }
   fn numerator_of(self, whole: Int) -> Int { whole }
   fn total_numerator(self) -> Int { @total }
-  fn rounded_total(self) -> Count { @total }
 
   fn side(self, at: Int, bit: Bit, value: Bool) -> Int {
     if value { @ones[at][bit] } else { @total - @ones[at][bit] }
@@ -233,8 +226,8 @@ fn Counters.clearest_bit(self, key: [u8]) -> (Size, Bit) {
 internal fn Counters.is_quiet(self, threshold: Int) -> Bool {
   claim result == @stays_under(threshold)
 
-  if @rounded_total().abs() >= threshold { return false }
-  limit = @numerator_of(threshold)
+  (total, limit) = (@total_numerator(), @numerator_of(threshold))
+  if max(total, 0 - total) >= limit { return false }  // A Number has no `abs`.
   for at in 0..@key_size() {
     for bit in 0..8 {
       if max(@moved(at, bit, true), @moved(at, bit, false)) >= limit { return false }

@@ -55,7 +55,6 @@ pub FractionBucket is Counters {
   fn key_size(self) -> Size { @ones.size }
   fn numerator_of(self, whole: Int) -> i128 { i128(whole) * @scale }
   fn total_numerator(self) -> i128 { @total }
-  fn rounded_total(self) -> Count { Count(@total / @scale) }
 
   fn side(self, at: Int, bit: Bit, value: Bool) -> i128 {
     if value { @ones[at][bit] } else { @total - @ones[at][bit] }

@@ -24,7 +24,8 @@ test "the side that moved further gives the bit, even by less than 1" {
 test "a fraction short of the threshold doesn't reach it" {
   sign = each(1, -1)
   it = changes([(1, sign * 100)], [(1, sign)], Growth.new(1, max_count)) else panic("it fits")
-  expect it.rounded_total() == sign * 99
+  expect it.total_numerator() == it.numerator_of(sign * 100) - sign
+  expect it.figure([1]) == sign * 99
   expect it.supports([1], sign * 99) and not it.supports([1], sign * 100)
   expect it.is_quiet(100) and it.is_quiet(Int.max_value())
 }
@@ -42,5 +43,5 @@ test "each bit's counter can overflow, and not just the total" {
 
 test "the baseline times the growth may be out of range, if the change isn't" {
   it = changes([(1, max_count)], [(1, max_count)], Growth.new(2, 1)) else panic("it fits")
-  expect it.rounded_total() == -max_count
+  expect it.total_numerator() == it.numerator_of(-max_count)
 }
