@@ -107,6 +107,9 @@ pub fn Bucket.combined(self, other: Bucket, sign: Sign) -> Bucket? {
 
 // What it takes to read a bucket. Its counters are fractions with one denominator, so they can be
 // compared exactly, by their numerators.
+//
+// A *goal* is a threshold with a sign. A count reaches it by going at least as far from zero, in
+// the same direction.
 internal trait Counters {
   // Each kind of bucket has its own, since an i128 would make a Bucket twice as slow to read.
   type Numerator: Number
@@ -126,9 +129,9 @@ internal trait Counters {
   // Rounds toward zero, so the result reaches a whole number exactly when the side does.
   rounded_side(self, at: Int, bit: Bit, value: Bool) -> Estimate uses nothing
     proved require 0 <= at < @key_size()
-    claim every change: Int {
-      if change != 0 {
-        goes_as_far(result, change) == @side_reaches(at, bit, value, change)
+    claim every goal: Int {
+      if goal != 0 {
+        goes_as_far(result, goal) == @side_reaches(at, bit, value, goal)
       }
     }
 
@@ -159,31 +162,31 @@ pub Bucket is Counters {
   spec fn denominator(self) -> Int { 1 }
 }
 
-// Whether every count that the key belongs to moved at least as far as `change`, and the same way.
+// Whether every count that the key belongs to moved at least as far as the goal, and the same way.
 // The total alone would let any key borrow the support of a large neighbor.
-internal fn Counters.supports(self, key: [u8], change: Int) -> Bool {
+internal fn Counters.supports(self, key: [u8], goal: Int) -> Bool {
   require key.size == @key_size()
-  claim result == @backs(key, change)
+  claim result == @backs(key, goal)
 
-  goal = @numerator_of(change)
+  goal_numerator = @numerator_of(goal)
   for at, byte in key {
     for bit in 0..8 {
-      if not reaches(@side(at, bit, has_bit(byte, bit)), goal) { return false }
+      if not reaches(@side(at, bit, has_bit(byte, bit)), goal_numerator) { return false }
     }
   }
 
-  reaches(@total_numerator(), goal)
+  reaches(@total_numerator(), goal_numerator)
 }
 
-fn reaches<N: Number>(count: N, change: N) -> Bool {
-  if change > 0 { count >= change } else { count <= change }
+fn reaches<N: Number>(count: N, goal: N) -> Bool {
+  if goal > 0 { count >= goal } else { count <= goal }
 }
 
 // What this bucket says of a key's change: the key's own side of its clearest bit, rounded.
 internal fn Counters.figure(self, key: [u8]) -> Estimate {
   require key.size == @key_size(), key.size > 0
-  claim every change: Int {
-    if change != 0 { goes_as_far(result, change) == @figure_reaches(key, change) }
+  claim every goal: Int {
+    if goal != 0 { goes_as_far(result, goal) == @figure_reaches(key, goal) }
   }
 
   (at, bit) = @clearest_bit(key)
@@ -345,16 +348,16 @@ internal spec fn Counters.total_where(self, at: Size, bit: Bit, value: Bool) -> 
   if value { @counter(:ones(at, bit)) } else { @counter(:total) - @counter(:ones(at, bit)) }
 }
 
-internal spec fn Counters.total_reaches(self, change: Int) -> Bool {
-  goes_as_far(@counter(:total), change * @denominator())
+internal spec fn Counters.total_reaches(self, goal: Int) -> Bool {
+  goes_as_far(@counter(:total), goal * @denominator())
 }
 
-internal spec fn Counters.side_reaches(self, at: Size, bit: Bit, value: Bool, change: Int) -> Bool {
-  goes_as_far(@total_where(at, bit, value), change * @denominator())
+internal spec fn Counters.side_reaches(self, at: Size, bit: Bit, value: Bool, goal: Int) -> Bool {
+  goes_as_far(@total_where(at, bit, value), goal * @denominator())
 }
 
 // How far from zero the side of a bit is that a key isn't on.
-internal spec fn Counters.moved_apart(self, key: [u8], at: Size, bit: Bit) -> Int {
+internal spec fn Counters.other_side_moved(self, key: [u8], at: Size, bit: Bit) -> Int {
   if at < key.size { @total_where(at, bit, not is_set(key[at], bit)).abs() } else { 0 }
 }
 
@@ -368,36 +371,34 @@ spec fn Counters.is_clearest_before(self, key: [u8], at: Size, bit: Bit, end: In
   at < key.size and every a in 0..key.size {
     every b in 0..8 {
       if 8 * a + b < 8 * at + bit {
-        @moved_apart(key, a, b) < @moved_apart(key, at, bit)
+        @other_side_moved(key, a, b) < @other_side_moved(key, at, bit)
       } else if 8 * a + b < end {
-        @moved_apart(key, a, b) <= @moved_apart(key, at, bit)
+        @other_side_moved(key, a, b) <= @other_side_moved(key, at, bit)
       }
     }
   }
 }
 
-// Whether the key's own side of its clearest bit goes as far as a change, before any rounding.
-internal spec fn Counters.figure_reaches(self, key: [u8], change: Int) -> Bool {
+// Whether the key's own side of its clearest bit goes as far as a goal, before any rounding.
+internal spec fn Counters.figure_reaches(self, key: [u8], goal: Int) -> Bool {
   opaque
 
   any at in 0..key.size {
     any bit in 0..8 {
-      @is_clearest(key, at, bit) and @side_reaches(at, bit, is_set(key[at], bit), change)
+      @is_clearest(key, at, bit) and @side_reaches(at, bit, is_set(key[at], bit), goal)
     }
   }
 }
 
-internal spec fn Counters.backs(self, key: [u8], change: Int) -> Bool {
-  @total_reaches(change) and every at in 0..key.size {
+internal spec fn Counters.backs(self, key: [u8], goal: Int) -> Bool {
+  @total_reaches(goal) and every at in 0..key.size {
     every bit in 0..8 {
-      goes_as_far(@total_where(at, bit, is_set(key[at], bit)), change * @denominator())
+      goes_as_far(@total_where(at, bit, is_set(key[at], bit)), goal * @denominator())
     }
   }
 }
 
-pub spec fn goes_as_far(count: Int, change: Int) -> Bool {
-  0 < change <= count or count <= change <= 0
-}
+pub spec fn goes_as_far(count: Int, goal: Int) -> Bool { 0 < goal <= count or count <= goal <= 0 }
 
 internal spec fn Counters.stays_under(self, threshold: Int) -> Bool {
   @counter(:total).abs() < threshold * @denominator() and every at in 0..@key_size() {
@@ -431,13 +432,13 @@ internal spec fn Counters.spells_byte(self, at: Size, byte: u8) -> Bool {
 
 // Some bit is the clearest, so a figure goes as far as all of the key's own sides do, and no
 // further than one of them does.
-internal proof fn figure_is_an_own_side<B: Counters>(it: B, key: [u8], change: Int) {
+internal proof fn figure_is_an_own_side<B: Counters>(it: B, key: [u8], goal: Int) {
   require key.size == it.key_size(), key.size > 0
-  claim if it.backs(key, change) { it.figure_reaches(key, change) }
+  claim if it.backs(key, goal) { it.figure_reaches(key, goal) }
   claim any at in 0..key.size {
     any bit in 0..8 {
       it.is_clearest(key, at, bit)
-        and it.figure_reaches(key, change) == it.side_reaches(at, bit, is_set(key[at], bit), change)
+        and it.figure_reaches(key, goal) == it.side_reaches(at, bit, is_set(key[at], bit), goal)
     }
   }
 
@@ -467,7 +468,7 @@ internal proof fn one_neighbor_is_parted<B: Counters>(
   own: Int,
   neighbor: [u8],
   theirs: Int,
-  change: Int,
+  goal: Int,
 ) {
   require key.size == it.key_size(), key.size > 0, neighbor.size == key.size
   require neighbor != key or theirs == 0
@@ -476,12 +477,12 @@ internal proof fn one_neighbor_is_parted<B: Counters>(
       == (if feeds(key, part) { own } else { 0 }) + if feeds(neighbor, part) { theirs } else { 0 }
   }
 
-  claim it.figure_reaches(key, change) == goes_as_far(own, change * it.denominator())
+  claim it.figure_reaches(key, goal) == goes_as_far(own, goal * it.denominator())
 
   prove every at in 0..key.size {
     every bit in 0..8 {
       is_parted = is_set(key[at], bit) != is_set(neighbor[at], bit)
-      it.moved_apart(key, at, bit) == (if is_parted { theirs.abs() } else { 0 })
+      it.other_side_moved(key, at, bit) == (if is_parted { theirs.abs() } else { 0 })
         and it.total_where(at, bit, is_set(key[at], bit))
           == own + if is_parted { 0 } else { theirs }
     }
@@ -492,7 +493,7 @@ internal proof fn one_neighbor_is_parted<B: Counters>(
   }
 
   keys_part(key, neighbor)
-  figure_is_an_own_side(it, key, change)
+  figure_is_an_own_side(it, key, goal)
 }
 
 // Two keys are on opposite sides of some bit.

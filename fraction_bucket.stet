@@ -7,10 +7,10 @@ import ./growth { Growth, Term }
 type Numerator = i128 where -(1 << 124) < it < 1 << 124
 
 // These are a Bucket's counters, each times the denominator.
-pub type FractionBucket { scale: Term, total: Numerator, ones: List<[Numerator; 8]> }
-  claim is_in_range(@total, @scale)
+pub type FractionBucket { denominator: Term, total: Numerator, ones: List<[Numerator; 8]> }
+  claim is_in_range(@total, @denominator)
   claim every counters in @ones {
-    every counter in counters { is_in_range(counter, @scale) }
+    every counter in counters { is_in_range(counter, @denominator) }
   }
 
 // Subtracts the baseline's counters, times the growth, from the period's. Returns none on an
@@ -24,7 +24,7 @@ pub fn FractionBucket.between(period: Bucket, baseline: Bucket, growth: Growth) 
 
   claim if result is some(it) {
     every part: Part {
-      it.counter(part) == scaled_change(period.counter(part), baseline.counter(part), growth)
+      it.counter(part) == change_numerator(period.counter(part), baseline.counter(part), growth)
     }
   }
 
@@ -39,13 +39,13 @@ pub fn FractionBucket.between(period: Bucket, baseline: Bucket, growth: Growth) 
     ones[at] = counters
   }
 
-  FractionBucket { scale: growth.denominator, total, ones }
+  FractionBucket { denominator: growth.denominator, total, ones }
 }
 
 // Only the change has to be in range. The baseline times the growth may be far outside it.
 fn change_of(count: Count, baseline: Count, growth: Growth) -> Numerator? {
   claim (result is not none) == change_fits(count, baseline, growth)
-  claim if result is some(change) { change == scaled_change(count, baseline, growth) }
+  claim if result is some(change) { change == change_numerator(count, baseline, growth) }
 
   change = i128(count) * growth.denominator - i128(baseline) * growth.numerator
   if change.abs() <= i128(max_count) * growth.denominator { Numerator(change) } else { none }
@@ -53,7 +53,7 @@ fn change_of(count: Count, baseline: Count, growth: Growth) -> Numerator? {
 
 pub FractionBucket is Counters {
   fn key_size(self) -> Size { @ones.size }
-  fn numerator_of(self, whole: Int) -> i128 { i128(whole) * @scale }
+  fn numerator_of(self, whole: Int) -> i128 { i128(whole) * @denominator }
   fn total_numerator(self) -> i128 { @total }
 
   fn side(self, at: Int, bit: Bit, value: Bool) -> i128 {
@@ -63,7 +63,7 @@ pub FractionBucket is Counters {
   fn moved(self, at: Int, bit: Bit, value: Bool) -> i128 { @side(at, bit, value).abs() }
 
   fn rounded_side(self, at: Int, bit: Bit, value: Bool) -> Estimate {
-    Estimate(@side(at, bit, value) / @scale)
+    Estimate(@side(at, bit, value) / @denominator)
   }
 
   spec fn counter(self, part: Part) -> Int {
@@ -73,13 +73,13 @@ pub FractionBucket is Counters {
     }
   }
 
-  spec fn denominator(self) -> Int { @scale }
+  spec fn denominator(self) -> Int { @denominator }
 }
 
 // The claims are written in terms of these definitions.
 
 // A count less the growth times its baseline, all times the growth's denominator.
-pub spec fn scaled_change(count: Int, baseline: Int, growth: Growth) -> Int {
+pub spec fn change_numerator(count: Int, baseline: Int, growth: Growth) -> Int {
   count * growth.denominator - baseline * growth.numerator
 }
 
@@ -89,7 +89,7 @@ spec fn is_in_range(numerator: Int, denominator: Int) -> Bool {
 }
 
 pub spec fn change_fits(count: Int, baseline: Int, growth: Growth) -> Bool {
-  is_in_range(scaled_change(count, baseline, growth), growth.denominator)
+  is_in_range(change_numerator(count, baseline, growth), growth.denominator)
 }
 
 pub spec fn can_compare(period: Bucket, baseline: Bucket, growth: Growth) -> Bool {

@@ -6,7 +6,7 @@ must only panic explicitly
 
 import bytes { Bytes }
 import ./bucket { Bucket, Counters, Part, Sign, feeds, fits, goes_as_far }
-import ./fraction_bucket { FractionBucket, can_compare, scaled_change }
+import ./fraction_bucket { FractionBucket, can_compare, change_numerator }
 import ./growth { Ratio, is_median, is_mostly_positive, median_growth }
 import ./hashing { column_of, hash_key }
 import ./list_lemmas { count_grows, counts_agree, one_is_counted }

@@ -147,10 +147,10 @@ pub fn find_clear_change(
   }
 
   sketch = difference_of(seed, shape, later, earlier)
-  spec change = if count_of(key, net) > 0 { Int(threshold) } else { -threshold }
+  spec goal = if count_of(key, net) > 0 { Int(threshold) } else { -threshold }
   prove every row in 0..shape.rows {
     if is_clear(seed, shape, net, key, row, threshold) {
-      sketch.grid().is_read_in(row, key, threshold) and sketch.grid().is_backed_in(row, key, change)
+      sketch.grid().is_read_in(row, key, threshold) and sketch.grid().is_backed_in(row, key, goal)
     }
   } by {
     clear_row_agrees(sketch, net, key, row, threshold)
@@ -159,11 +159,11 @@ pub fn find_clear_change(
   // Without these two steps, the search takes most of a minute.
   prove sketch.grid().is_read(key, threshold)
 
-  prove sketch.grid().has_majority(key, change) by {
+  prove sketch.grid().has_majority(key, goal) by {
     count_grows(
       range_list(0, shape.rows),
       row => is_clear(seed, shape, net, key, row, threshold),
-      row => sketch.grid().is_backed_in(row, key, change),
+      row => sketch.grid().is_backed_in(row, key, goal),
     )
   }
 
@@ -194,10 +194,10 @@ pub fn find_or_flag_change(
 
   sketch = difference_of(seed, shape, later, earlier)
   report = sketch.report(threshold)
-  spec change = if count_of(key, net) > 0 { Int(threshold) } else { -threshold }
+  spec goal = if count_of(key, net) > 0 { Int(threshold) } else { -threshold }
   prove every row in 0..shape.rows {
     if report.crowded_buckets <= 0 and stands_out(seed, shape, net, key, row, threshold) {
-      sketch.grid().is_read_in(row, key, threshold) and sketch.grid().is_backed_in(row, key, change)
+      sketch.grid().is_read_in(row, key, threshold) and sketch.grid().is_backed_in(row, key, goal)
     }
   } by {
     leader_is_backed_or_crowded(sketch, net, key, row, threshold)
@@ -208,11 +208,11 @@ pub fn find_or_flag_change(
     count_range(range_list(0, shape.rows), row => stands_out(seed, shape, net, key, row, threshold))
   }
 
-  prove if report.crowded_buckets <= 0 { sketch.grid().has_majority(key, change) } by {
+  prove if report.crowded_buckets <= 0 { sketch.grid().has_majority(key, goal) } by {
     count_grows(
       range_list(0, shape.rows),
       row => stands_out(seed, shape, net, key, row, threshold),
-      row => sketch.grid().is_backed_in(row, key, change),
+      row => sketch.grid().is_backed_in(row, key, goal),
     )
   }
 
@@ -627,9 +627,9 @@ proof fn leader_is_backed_or_crowded(
   require key.size == sketch.shape.key_size, is_sketch_of(sketch, net)
   require stands_out(sketch.seed, sketch.shape, net, key, row, threshold)
 
-  spec change = if count_of(key, net) > 0 { Int(threshold) } else { -threshold }
+  spec goal = if count_of(key, net) > 0 { Int(threshold) } else { -threshold }
   claim sketch.grid().is_read_in(row, key, threshold)
-  claim sketch.grid().is_backed_in(row, key, change)
+  claim sketch.grid().is_backed_in(row, key, goal)
     or sketch.grid().is_crowded(row, home(sketch.seed, sketch.shape, key, row), threshold)
 
   bucket_is_near_change(sketch, net, key, row)
@@ -705,26 +705,20 @@ proof fn bucket_is_near_change(sketch: Sketch, net: [Event], key: List<u8>, row:
 }
 
 // A row's figure is one of the key's own sides, so it's within the noise of the true change.
-proof fn figure_is_near_change(
-  sketch: Sketch,
-  net: [Event],
-  key: List<u8>,
-  row: Size,
-  change: Int,
-) {
+proof fn figure_is_near_change(sketch: Sketch, net: [Event], key: List<u8>, row: Size, goal: Int) {
   require key.size == sketch.shape.key_size, row < sketch.shape.rows, is_sketch_of(sketch, net)
 
   spec low = count_of(key, net) - noise(sketch.seed, sketch.shape, net, key, row)
   spec high = count_of(key, net) + noise(sketch.seed, sketch.shape, net, key, row)
-  claim if sketch.grid().figure_reaches(row, key, change) {
-    goes_as_far(low, change) or goes_as_far(high, change)
+  claim if sketch.grid().figure_reaches(row, key, goal) {
+    goes_as_far(low, goal) or goes_as_far(high, goal)
   } else {
-    not (goes_as_far(low, change) and goes_as_far(high, change))
+    not (goes_as_far(low, goal) and goes_as_far(high, goal))
   }
 
   bucket_is_near_change(sketch, net, key, row)
   it = sketch.bucket_at(row, home(sketch.seed, sketch.shape, key, row))
-  bucket.figure_is_an_own_side(it, key, change)
+  bucket.figure_is_an_own_side(it, key, goal)
 }
 
 // Most figures are close to the true change, and most reach the estimate, so some row does both.
@@ -741,19 +735,19 @@ proof fn estimate_is_close(
   claim (estimate - count_of(key, net)).abs() <= error
 
   prove every row in 0..sketch.shape.rows {
-    every change: Int {
+    every goal: Int {
       if is_within(sketch.seed, sketch.shape, net, key, row, error) {
-        if sketch.grid().figure_reaches(row, key, change) {
-          goes_as_far(count_of(key, net) - error, change)
-            or goes_as_far(count_of(key, net) + error, change)
+        if sketch.grid().figure_reaches(row, key, goal) {
+          goes_as_far(count_of(key, net) - error, goal)
+            or goes_as_far(count_of(key, net) + error, goal)
         } else {
-          not (goes_as_far(count_of(key, net) - error, change)
-            and goes_as_far(count_of(key, net) + error, change))
+          not (goes_as_far(count_of(key, net) - error, goal)
+            and goes_as_far(count_of(key, net) + error, goal))
         }
       }
     }
   } by {
-    figure_is_near_change(sketch, net, key, row, change)
+    figure_is_near_change(sketch, net, key, row, goal)
     noise_splits(sketch.seed, sketch.shape, net, key, row, 0, 0)
   }
 

@@ -24,7 +24,7 @@ internal spec fn Grid.holds_changes(
       it = @rows[row][column]
       it.denominator() == growth.denominator and every part: Part {
         cell = Cell { row, column, part }
-        it.counter(part) == scaled_change(period.counter(cell), baseline.counter(cell), growth)
+        it.counter(part) == change_numerator(period.counter(cell), baseline.counter(cell), growth)
       }
     }
   }
@@ -53,7 +53,7 @@ spec fn Sketch.total_at(self, row: Int, column: Int) -> Count {
 internal proof fn proportional_counters_compare(period: Sketch, baseline: Sketch, growth: Growth) {
   require period.shape == baseline.shape
   require every cell: Cell {
-    scaled_change(period.counter(cell), baseline.counter(cell), growth) == 0
+    change_numerator(period.counter(cell), baseline.counter(cell), growth) == 0
   }
 
   claim period.can_compare_with(baseline, growth)
@@ -64,15 +64,15 @@ internal proof fn proportional_counters_compare(period: Sketch, baseline: Sketch
     }
   } by {
     total = Cell { row, column, part: :total }
-    prove scaled_change(period.counter(total), baseline.counter(total), growth) == 0
+    prove change_numerator(period.counter(total), baseline.counter(total), growth) == 0
     (now, then) = (period.rows[row][column], baseline.rows[row][column])
     prove every at in 0..period.shape.key_size {
       every bit in 0..8 {
-        scaled_change(now.ones[at][bit], then.ones[at][bit], growth) == 0
+        change_numerator(now.ones[at][bit], then.ones[at][bit], growth) == 0
       }
     } by {
       ones = Cell { row, column, part: :ones(at, bit) }
-      prove scaled_change(period.counter(ones), baseline.counter(ones), growth) == 0
+      prove change_numerator(period.counter(ones), baseline.counter(ones), growth) == 0
     }
   }
 }
@@ -87,7 +87,7 @@ internal proof fn no_changes_are_quiet(
 ) {
   require grid.holds_changes(period, baseline, growth)
   require every cell: Cell {
-    scaled_change(period.counter(cell), baseline.counter(cell), growth) == 0
+    change_numerator(period.counter(cell), baseline.counter(cell), growth) == 0
   }
 
   claim every key: List<u8> { not grid.is_read(key, threshold) }

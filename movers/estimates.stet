@@ -9,20 +9,20 @@ fn Grid.median_figure(self, key: [u8]) -> Estimate {
   hash = hash_key(@seed, key)
   figures =
     List.filled_by(@shape.rows, row => @rows[row][column_of(hash, row, @shape.columns)].figure(key))
-  prove every change: Int {
-    if change != 0 {
-      figures.count(figure => goes_as_far(figure, change))
-        == range_list(0, @shape.rows).count(row => @figure_reaches(row, key, change))
+  prove every goal: Int {
+    if goal != 0 {
+      figures.count(figure => goes_as_far(figure, goal))
+        == range_list(0, @shape.rows).count(row => @figure_reaches(row, key, goal))
     }
   } by {
     prove every row in 0..@shape.rows {
-      goes_as_far(figures[row], change) == @figure_reaches(row, key, change)
+      goes_as_far(figures[row], goal) == @figure_reaches(row, key, goal)
     }
 
     counts_agree(
       figures,
-      figure => goes_as_far(figure, change),
-      row => @figure_reaches(row, key, change),
+      figure => goes_as_far(figure, goal),
+      row => @figure_reaches(row, key, goal),
     )
   }
 
@@ -34,23 +34,23 @@ fn Grid.median_figure(self, key: [u8]) -> Estimate {
 // An estimate goes exactly as far from zero as more than half of the key's figures do. That's their
 // median, or for an even number of rows, the number nearest to zero between the middle two.
 internal spec fn Grid.is_estimate(self, key: [u8], estimate: Int) -> Bool {
-  every change: Int {
-    if change != 0 {
-      goes_as_far(estimate, change) == @most_figures_reach(key, change)
+  every goal: Int {
+    if goal != 0 {
+      goes_as_far(estimate, goal) == @most_figures_reach(key, goal)
     }
   }
 }
 
-// Whether a key's exact figure in one row goes as far as a change.
-internal spec fn Grid.figure_reaches(self, row: Int, key: [u8], change: Int) -> Bool {
-  0 <= row < @rows.size and @rows[row][home(@seed, @shape, key, row)].figure_reaches(key, change)
+// Whether a key's exact figure in one row goes as far as a goal.
+internal spec fn Grid.figure_reaches(self, row: Int, key: [u8], goal: Int) -> Bool {
+  0 <= row < @rows.size and @rows[row][home(@seed, @shape, key, row)].figure_reaches(key, goal)
 }
 
-internal spec fn Grid.most_figures_reach(self, key: [u8], change: Int) -> Bool {
-  2 * range_list(0, @shape.rows).count(row => @figure_reaches(row, key, change)) > @shape.rows
+internal spec fn Grid.most_figures_reach(self, key: [u8], goal: Int) -> Bool {
+  2 * range_list(0, @shape.rows).count(row => @figure_reaches(row, key, goal)) > @shape.rows
 }
 
-// Whether that figure, rounded toward zero, is the change.
+// Whether a key's figure in one row, rounded toward zero, is the change.
 internal spec fn Grid.figure_rounds_to(self, row: Int, key: [u8], change: Int) -> Bool {
   every goal: Int {
     if goal != 0 { @figure_reaches(row, key, goal) == goes_as_far(change, goal) }

@@ -64,54 +64,52 @@ fn Grid.decoded_key(self, row: Size, column: Size) -> List<u8>? {
   if column_of(hash_key(@seed, key), row, @shape.columns) == column { key } else { none }
 }
 
-// Lists the candidates for which most rows support the given change, with the largest first.
-fn Grid.movers_among(self, candidates: Set<List<u8>>, change: Int) -> List<Mover> {
-  proved require change != 0
+// Lists the candidates for which most rows support the goal, with the largest first.
+fn Grid.movers_among(self, candidates: Set<List<u8>>, goal: Int) -> List<Mover> {
+  proved require goal != 0
   proved require every key in candidates { key.size == @shape.key_size }
   claim every key: List<u8> {
-    lists(result, key) == (candidates.has(key) and @has_majority(key, change))
+    lists(result, key) == (candidates.has(key) and @has_majority(key, goal))
   }
 
   claim every mover in result { @is_estimate(mover.key, mover.change) }
-  claim every mover in result { goes_as_far(mover.change, change) }
+  claim every mover in result { goes_as_far(mover.change, goal) }
   claim is_in_order(result) and result.all_distinct(mover => mover.key)
 
   var movers = List<Mover>()
   for key in candidates {
-    invariant every mover in movers {
-      candidates.has(mover.key) and @has_majority(mover.key, change)
-    }
+    invariant every mover in movers { candidates.has(mover.key) and @has_majority(mover.key, goal) }
 
     invariant every mover in movers {
       not _rest.has(mover.key) and @is_estimate(mover.key, mover.change)
     }
 
-    invariant every mover in movers { goes_as_far(mover.change, change) }
+    invariant every mover in movers { goes_as_far(mover.change, goal) }
     invariant movers.all_distinct(mover => mover.key)
     invariant every k in candidates {
-      if not _rest.has(k) and @has_majority(k, change) { lists(movers, k) }
+      if not _rest.has(k) and @has_majority(k, goal) { lists(movers, k) }
     }
 
-    prove if @has_majority(key, change) { @most_figures_reach(key, change) } by {
-      support_moves_figures(self, key, change)
+    prove if @has_majority(key, goal) { @most_figures_reach(key, goal) } by {
+      support_moves_figures(self, key, goal)
     }
 
-    if @is_supported(key, change) { movers.push(Mover { key, change: @median_figure(key) }) }
+    if @is_supported(key, goal) { movers.push(Mover { key, change: @median_figure(key) }) }
   }
 
   movers.sorted_by(mover => (-mover.change.abs(), mover.key[..]))
 }
 
-fn Grid.is_supported(self, key: [u8], change: Int) -> Bool {
+fn Grid.is_supported(self, key: [u8], goal: Int) -> Bool {
   require key.size == @shape.key_size
-  claim result == @has_majority(key, change)
+  claim result == @has_majority(key, goal)
 
   hash = hash_key(@seed, key)
   var supporters = 0
   for row, buckets in @rows {
-    invariant supporters == range_list(0, row).count(r => @is_backed_in(r, key, change))
+    invariant supporters == range_list(0, row).count(r => @is_backed_in(r, key, goal))
 
-    if buckets[column_of(hash, row, @shape.columns)].supports(key, change) { supporters += 1 }
+    if buckets[column_of(hash, row, @shape.columns)].supports(key, goal) { supporters += 1 }
   }
 
   supporters > @shape.rows / 2
@@ -172,12 +170,12 @@ internal spec fn Grid.is_read(self, key: [u8], threshold: Int) -> Bool {
   any row in 0..@shape.rows { @is_read_in(row, key, threshold) }
 }
 
-internal spec fn Grid.is_backed_in(self, row: Int, key: [u8], change: Int) -> Bool {
-  0 <= row < @rows.size and @rows[row][home(@seed, @shape, key, row)].backs(key, change)
+internal spec fn Grid.is_backed_in(self, row: Int, key: [u8], goal: Int) -> Bool {
+  0 <= row < @rows.size and @rows[row][home(@seed, @shape, key, row)].backs(key, goal)
 }
 
-internal spec fn Grid.has_majority(self, key: [u8], change: Int) -> Bool {
-  2 * range_list(0, @shape.rows).count(row => @is_backed_in(row, key, change)) > @shape.rows
+internal spec fn Grid.has_majority(self, key: [u8], goal: Int) -> Bool {
+  2 * range_list(0, @shape.rows).count(row => @is_backed_in(row, key, goal)) > @shape.rows
 }
 
 // Whether a bucket moved as far as the threshold, and no one key of its own accounts for that.
@@ -234,20 +232,20 @@ internal proof fn crowd_is_counted(sketch: Sketch, row: Int, column: Int, thresh
   }
 }
 
-// A row that supports a change has a figure that reaches it.
-proof fn support_moves_figures<B: Counters>(grid: Grid<B>, key: [u8], change: Int) {
+// A row that supports a goal has a figure that reaches it.
+proof fn support_moves_figures<B: Counters>(grid: Grid<B>, key: [u8], goal: Int) {
   require key.size == grid.shape.key_size
-  claim if grid.has_majority(key, change) { grid.most_figures_reach(key, change) }
+  claim if grid.has_majority(key, goal) { grid.most_figures_reach(key, goal) }
 
   prove every row in 0..grid.shape.rows {
-    if grid.is_backed_in(row, key, change) { grid.figure_reaches(row, key, change) }
+    if grid.is_backed_in(row, key, goal) { grid.figure_reaches(row, key, goal) }
   } by {
-    bucket.figure_is_an_own_side(grid.rows[row][home(grid.seed, grid.shape, key, row)], key, change)
+    bucket.figure_is_an_own_side(grid.rows[row][home(grid.seed, grid.shape, key, row)], key, goal)
   }
 
   count_grows(
     range_list(0, grid.shape.rows),
-    row => grid.is_backed_in(row, key, change),
-    row => grid.figure_reaches(row, key, change),
+    row => grid.is_backed_in(row, key, goal),
+    row => grid.figure_reaches(row, key, goal),
   )
 }
