@@ -8,59 +8,57 @@ import ./growth { Ratio }
 import ./bucket { Bit, Counters, Part, feeds, fits, goes_as_far, is_set }
 import ./list_lemmas { count_grows }
 
-pub type Event = Entry
-
 // Adds up the amounts of one key.
-spec fn count_of(key: [u8], events: [Event]) -> Int {
-  events.sum(event => if event.key == key { event.amount } else { 0 })
+spec fn count_of(key: [u8], entries: [Entry]) -> Int {
+  entries.sum(entry => if entry.key == key { entry.amount } else { 0 })
 }
 
 // Whether `net` gives each key's change between two periods.
-spec fn is_net(net: [Event], later: [Event], earlier: [Event]) -> Bool {
+spec fn is_net(net: [Entry], later: [Entry], earlier: [Entry]) -> Bool {
   every key: List<u8> {
     count_of(key, net) == count_of(key, later) - count_of(key, earlier)
   }
 }
 
-// Whether a sketch's counters hold these events, and nothing else.
-spec fn is_sketch_of(sketch: Sketch, events: [Event]) -> Bool {
+// Whether a sketch's counters hold these entries, and nothing else.
+spec fn is_sketch_of(sketch: Sketch, entries: [Entry]) -> Bool {
   every cell: Cell {
-    sketch.counter(cell) == total_in(sketch.seed, sketch.shape, cell, events)
+    sketch.counter(cell) == total_in(sketch.seed, sketch.shape, cell, entries)
   }
 }
 
 // Adds up all the amounts, ignoring their signs.
-spec fn volume(events: [Event]) -> Int { events.sum(event => event.amount.abs()) }
+spec fn volume(entries: [Entry]) -> Int { entries.sum(entry => entry.amount.abs()) }
 
 // Traffic that must never be refused, whatever the seed and the shape.
-spec fn is_ordinary(shape: Shape, events: [Event]) -> Bool {
-  fits(volume(events)) and every event in events { event.key.size == shape.key_size }
+spec fn is_ordinary(shape: Shape, entries: [Entry]) -> Bool {
+  fits(volume(entries)) and every entry in entries { entry.key.size == shape.key_size }
 }
 
-fn sketch_of(seed: u64, shape: Shape, events: [Event]) -> Sketch {
-  claim if is_ordinary(shape, events) { succeeds }
+fn sketch_of(seed: u64, shape: Shape, entries: [Entry]) -> Sketch {
+  claim if is_ordinary(shape, entries) { succeeds }
   claim if succeeds { result.seed == seed and result.shape == shape }
-  claim if succeeds { is_sketch_of(result, events) }
+  claim if succeeds { is_sketch_of(result, entries) }
   claim if succeeds {
-    every cell: Cell { result.counter(cell).abs() <= volume(events) }
+    every cell: Cell { result.counter(cell).abs() <= volume(entries) }
   }
 
   var sketch = Sketch.new(seed, shape)
-  for at, event in events {
+  for at, entry in entries {
     invariant sketch.seed == seed and sketch.shape == shape
 
-    proof movers.small_counters_hold(sketch, volume(events[..at]), event.key, event.amount)
-    sketch.add(event.key, event.amount)
+    proof movers.small_counters_hold(sketch, volume(entries[..at]), entry.key, entry.amount)
+    sketch.add(entry.key, entry.amount)
   }
 
   sketch
 }
 
-fn difference_of(seed: u64, shape: Shape, later: [Event], earlier: [Event]) -> Sketch {
+fn difference_of(seed: u64, shape: Shape, later: [Entry], earlier: [Entry]) -> Sketch {
   claim if is_ordinary(shape, later + earlier) { succeeds }
   claim if succeeds { result.seed == seed and result.shape == shape }
   claim if succeeds {
-    every net: List<Event> {
+    every net: List<Entry> {
       if is_net(net, later, earlier) { is_sketch_of(result, net) }
     }
   }
@@ -75,7 +73,7 @@ fn difference_of(seed: u64, shape: Shape, later: [Event], earlier: [Event]) -> S
   (now, then) = (sketch_of(seed, shape, later), sketch_of(seed, shape, earlier))
   proof movers.small_counters_combine(now, volume(later), then, volume(earlier))
   difference = now.minus(then)
-  prove every net: List<Event> {
+  prove every net: List<Entry> {
     every cell: Cell {
       if is_net(net, later, earlier) {
         difference.counter(cell) == total_in(seed, shape, cell, net)
@@ -92,9 +90,9 @@ fn difference_of(seed: u64, shape: Shape, later: [Event], earlier: [Event]) -> S
 pub fn difference_is_net(
   seed: u64,
   shape: Shape,
-  later: [Event],
-  earlier: [Event],
-  net: [Event],
+  later: [Entry],
+  earlier: [Entry],
+  net: [Entry],
 ) -> Bool {
   proved require is_net(net, later, earlier)
   claim if is_ordinary(shape, later + earlier) and is_ordinary(shape, net) { succeeds }
@@ -107,11 +105,11 @@ pub fn difference_is_net(
 }
 
 // Two periods in which every key has the same count report nothing.
-pub fn compare_identical(
+pub fn subtract_identical(
   seed: u64,
   shape: Shape,
-  later: [Event],
-  earlier: [Event],
+  later: [Entry],
+  earlier: [Entry],
   threshold: Threshold,
 ) -> Report {
   proved require every key: List<u8> { count_of(key, later) == count_of(key, earlier) }
@@ -130,9 +128,9 @@ pub fn compare_identical(
 pub fn find_clear_change(
   seed: u64,
   shape: Shape,
-  later: [Event],
-  earlier: [Event],
-  net: [Event],
+  later: [Entry],
+  earlier: [Entry],
+  net: [Entry],
   key: List<u8>,
   threshold: Threshold,
 ) -> Report {
@@ -175,9 +173,9 @@ pub fn find_clear_change(
 pub fn find_or_flag_change(
   seed: u64,
   shape: Shape,
-  later: [Event],
-  earlier: [Event],
-  net: [Event],
+  later: [Entry],
+  earlier: [Entry],
+  net: [Entry],
   key: List<u8>,
   threshold: Threshold,
 ) -> Report {
@@ -223,9 +221,9 @@ pub fn find_or_flag_change(
 pub fn flag_shared_bucket(
   seed: u64,
   shape: Shape,
-  later: [Event],
-  earlier: [Event],
-  net: [Event],
+  later: [Entry],
+  earlier: [Entry],
+  net: [Entry],
   first: List<u8>,
   second: List<u8>,
   row: Size,
@@ -249,9 +247,9 @@ pub fn flag_shared_bucket(
 pub fn estimate_change(
   seed: u64,
   shape: Shape,
-  later: [Event],
-  earlier: [Event],
-  net: [Event],
+  later: [Entry],
+  earlier: [Entry],
+  net: [Entry],
   key: List<u8>,
 ) -> Int {
   proved require is_net(net, later, earlier)
@@ -282,9 +280,9 @@ pub fn estimate_change(
 pub fn spare_steady_key(
   seed: u64,
   shape: Shape,
-  later: [Event],
-  earlier: [Event],
-  net: [Event],
+  later: [Entry],
+  earlier: [Entry],
+  net: [Entry],
   key: List<u8>,
   error: Int,
   threshold: Threshold,
@@ -309,8 +307,8 @@ pub fn spare_steady_key(
 pub fn show_true_change(
   seed: u64,
   shape: Shape,
-  later: [Event],
-  earlier: [Event],
+  later: [Entry],
+  earlier: [Entry],
   key: List<u8>,
   threshold: Threshold,
 ) -> (Int, Report) {
@@ -349,8 +347,8 @@ pub fn show_true_change(
 pub fn show_true_compared_change(
   seed: u64,
   shape: Shape,
-  period: [Event],
-  baseline: [Event],
+  period: [Entry],
+  baseline: [Entry],
   growth: Growth,
   key: List<u8>,
   threshold: Threshold,
@@ -388,7 +386,7 @@ pub fn show_true_compared_change(
 }
 
 // Whether every key's count is its baseline count times the growth.
-spec fn is_in_proportion(period: [Event], baseline: [Event], growth: Growth) -> Bool {
+spec fn is_in_proportion(period: [Entry], baseline: [Entry], growth: Growth) -> Bool {
   every key: List<u8> {
     count_of(key, period) * growth.denominator == count_of(key, baseline) * growth.numerator
   }
@@ -398,8 +396,8 @@ spec fn is_in_proportion(period: [Event], baseline: [Event], growth: Growth) -> 
 pub fn compare_proportional(
   seed: u64,
   shape: Shape,
-  period: [Event],
-  baseline: [Event],
+  period: [Entry],
+  baseline: [Entry],
   growth: Growth,
   threshold: Threshold,
 ) -> Report {
@@ -497,7 +495,7 @@ pub proof fn saved_sketch_reads_back(sketch: Sketch) {
 }
 
 // Two periods to compare at a growth of `top / bottom`. Subtracting is a growth of 1.
-spec data Periods { period: List<Event>, baseline: List<Event>, top: Int, bottom: Int }
+spec data Periods { period: List<Entry>, baseline: List<Entry>, top: Int, bottom: Int }
 
 // A key's true change, times `bottom`.
 spec fn Periods.change_of(self, key: [u8]) -> Int {
@@ -545,19 +543,19 @@ spec fn only_shows(report: Report, key: [u8], change: Int) -> Bool {
   }
 }
 
-spec fn is_mostly_within(seed: u64, shape: Shape, net: [Event], key: [u8], error: Int) -> Bool {
+spec fn is_mostly_within(seed: u64, shape: Shape, net: [Entry], key: [u8], error: Int) -> Bool {
   2 * range_list(0, shape.rows).count(row => is_within(seed, shape, net, key, row, error))
     > shape.rows
 }
 
-spec fn is_within(seed: u64, shape: Shape, net: [Event], key: [u8], row: Int, error: Int) -> Bool {
+spec fn is_within(seed: u64, shape: Shape, net: [Entry], key: [u8], row: Int, error: Int) -> Bool {
   0 <= row < shape.rows and noise(seed, shape, net, key, row) <= error
 }
 
 spec fn is_clear(
   seed: u64,
   shape: Shape,
-  net: [Event],
+  net: [Entry],
   key: [u8],
   row: Int,
   threshold: Int,
@@ -571,7 +569,7 @@ spec fn is_clear(
 spec fn stands_out(
   seed: u64,
   shape: Shape,
-  net: [Event],
+  net: [Entry],
   key: [u8],
   row: Int,
   threshold: Int,
@@ -589,11 +587,11 @@ spec fn stands_out(
 }
 
 // How far the other keys in a key's bucket moved, in all.
-spec fn noise(seed: u64, shape: Shape, net: [Event], key: [u8], row: Size) -> Int {
+spec fn noise(seed: u64, shape: Shape, net: [Entry], key: [u8], row: Size) -> Int {
   net.sum(
-    event => if event.key != key
-        and home(seed, shape, event.key, row) == home(seed, shape, key, row) {
-      event.amount.abs()
+    entry => if entry.key != key
+        and home(seed, shape, entry.key, row) == home(seed, shape, key, row) {
+      entry.amount.abs()
     } else {
       0
     }
@@ -602,7 +600,7 @@ spec fn noise(seed: u64, shape: Shape, net: [Event], key: [u8], row: Size) -> In
 
 proof fn clear_row_agrees(
   sketch: Sketch,
-  net: [Event],
+  net: [Entry],
   key: List<u8>,
   row: Size,
   threshold: Threshold,
@@ -619,7 +617,7 @@ proof fn clear_row_agrees(
 
 proof fn leader_is_backed_or_crowded(
   sketch: Sketch,
-  net: [Event],
+  net: [Entry],
   key: List<u8>,
   row: Size,
   threshold: Threshold,
@@ -647,7 +645,7 @@ proof fn leader_is_backed_or_crowded(
 // On a bit where two keys differ, each moves its own side.
 proof fn two_movers_divide(
   sketch: Sketch,
-  net: [Event],
+  net: [Entry],
   first: List<u8>,
   second: List<u8>,
   row: Size,
@@ -685,7 +683,7 @@ proof fn two_movers_divide(
 }
 
 // A bucket differs from one that held the key alone by no more than the noise.
-proof fn bucket_is_near_change(sketch: Sketch, net: [Event], key: List<u8>, row: Size) {
+proof fn bucket_is_near_change(sketch: Sketch, net: [Entry], key: List<u8>, row: Size) {
   require key.size == sketch.shape.key_size, row < sketch.shape.rows, is_sketch_of(sketch, net)
 
   spec column = home(sketch.seed, sketch.shape, key, row)
@@ -705,7 +703,7 @@ proof fn bucket_is_near_change(sketch: Sketch, net: [Event], key: List<u8>, row:
 }
 
 // A row's figure is one of the key's own sides, so it's within the noise of the true change.
-proof fn figure_is_near_change(sketch: Sketch, net: [Event], key: List<u8>, row: Size, goal: Int) {
+proof fn figure_is_near_change(sketch: Sketch, net: [Entry], key: List<u8>, row: Size, goal: Int) {
   require key.size == sketch.shape.key_size, row < sketch.shape.rows, is_sketch_of(sketch, net)
 
   spec low = count_of(key, net) - noise(sketch.seed, sketch.shape, net, key, row)
@@ -724,7 +722,7 @@ proof fn figure_is_near_change(sketch: Sketch, net: [Event], key: List<u8>, row:
 // Most figures are close to the true change, and most reach the estimate, so some row does both.
 proof fn estimate_is_close(
   sketch: Sketch,
-  net: [Event],
+  net: [Entry],
   key: List<u8>,
   estimate: Estimate,
   error: Int,
@@ -878,7 +876,7 @@ proof fn removing_a_change(periods: Periods, seed: u64, shape: Shape, cell: Cell
 proof fn noise_splits(
   seed: u64,
   shape: Shape,
-  net: [Event],
+  net: [Entry],
   key: List<u8>,
   row: Size,
   at: Size,
@@ -906,9 +904,9 @@ proof fn totals_follow_counts(
   seed: u64,
   shape: Shape,
   cell: Cell,
-  later: [Event],
-  earlier: [Event],
-  net: [Event],
+  later: [Entry],
+  earlier: [Entry],
+  net: [Entry],
 ) {
   require is_net(net, later, earlier)
   claim total_in(seed, shape, cell, net)
@@ -943,8 +941,8 @@ proof fn totals_keep_proportion(
   seed: u64,
   shape: Shape,
   cell: Cell,
-  period: [Event],
-  baseline: [Event],
+  period: [Entry],
+  baseline: [Entry],
   growth: Growth,
 ) {
   require is_in_proportion(period, baseline, growth)
@@ -960,16 +958,19 @@ proof fn totals_keep_proportion(
   }
 }
 
-spec fn without(key: [u8], events: [Event]) -> [Event] { events.filter(event => event.key != key) }
+spec fn without(key: [u8], entries: [Entry]) -> [Entry] {
+  entries.filter(entry => entry.key != key)
+}
 
-proof fn removing_a_key(seed: u64, shape: Shape, cell: Cell, key: [u8], events: [Event]) {
-  claim without(key, events).size <= events.size
-  claim if events.size > 0 and events[0].key == key { without(key, events).size < events.size }
+proof fn removing_a_key(seed: u64, shape: Shape, cell: Cell, key: [u8], entries: [Entry]) {
+  claim without(key, entries).size <= entries.size
+  claim if entries.size > 0 and entries[0].key == key { without(key, entries).size < entries.size }
   claim every other: List<u8> {
-    count_of(other, without(key, events)) == if other == key { 0 } else { count_of(other, events) }
+    count_of(other, without(key, entries))
+      == if other == key { 0 } else { count_of(other, entries) }
   }
 
-  claim total_in(seed, shape, cell, events)
-    == total_in(seed, shape, cell, without(key, events))
-      + if is_counted_in(seed, shape, key, cell) { count_of(key, events) } else { 0 }
+  claim total_in(seed, shape, cell, entries)
+    == total_in(seed, shape, cell, without(key, entries))
+      + if is_counted_in(seed, shape, key, cell) { count_of(key, entries) } else { 0 }
 }
