@@ -1,0 +1,141 @@
+// Why an estimate is within the noise, and exact if at most one neighbor changed.
+
+part of proved
+
+// Most figures are close to the true change, and most reach the estimate, so some row does both.
+proof fn estimate_is_close(
+  sketch: Sketch,
+  net: [Entry],
+  key: List<u8>,
+  estimate: Estimate,
+  error: Int,
+) {
+  require key.size == sketch.shape.key_size, sketch.grid().is_estimate(key, estimate)
+  require is_mostly_within(sketch.seed, sketch.shape, net, key, error)
+  require is_sketch_of(sketch, net)
+  claim (estimate - count_of(key, net)).abs() <= error
+
+  prove every row in 0..sketch.shape.rows {
+    every goal: Int {
+      if is_within(sketch.seed, sketch.shape, net, key, row, error) {
+        if sketch.grid().figure_reaches(row, key, goal) {
+          goes_as_far(count_of(key, net) - error, goal)
+            or goes_as_far(count_of(key, net) + error, goal)
+        } else {
+          not (goes_as_far(count_of(key, net) - error, goal)
+            and goes_as_far(count_of(key, net) + error, goal))
+        }
+      }
+    }
+  } by {
+    figure_is_near_change(sketch, net, key, row, goal)
+    noise_splits(sketch.seed, sketch.shape, net, key, row, 0, 0)
+  }
+
+  // The estimate goes at least as far from zero as the true change less the error.
+  further = if count_of(key, net) > 0 { max(estimate, 0) + 1 } else { min(estimate, 0) - 1 }
+  prove not sketch.grid().most_figures_reach(key, further)
+  counts_overlap(
+    range_list(0, sketch.shape.rows),
+    row => is_within(sketch.seed, sketch.shape, net, key, row, error),
+    row => not sketch.grid().figure_reaches(row, key, further),
+  )
+
+  // It goes no further than the true change plus the error.
+  if estimate != 0 {
+    prove sketch.grid().most_figures_reach(key, estimate)
+    counts_overlap(
+      range_list(0, sketch.shape.rows),
+      row => is_within(sketch.seed, sketch.shape, net, key, row, error),
+      row => sketch.grid().figure_reaches(row, key, estimate),
+    )
+  }
+}
+
+// A row's figure is one of the key's own sides, so it's within the noise of the true change.
+proof fn figure_is_near_change(sketch: Sketch, net: [Entry], key: List<u8>, row: Size, goal: Int) {
+  require key.size == sketch.shape.key_size, row < sketch.shape.rows, is_sketch_of(sketch, net)
+
+  spec low = count_of(key, net) - noise(sketch.seed, sketch.shape, net, key, row)
+  spec high = count_of(key, net) + noise(sketch.seed, sketch.shape, net, key, row)
+  claim if sketch.grid().figure_reaches(row, key, goal) {
+    goes_as_far(low, goal) or goes_as_far(high, goal)
+  } else {
+    not (goes_as_far(low, goal) and goes_as_far(high, goal))
+  }
+
+  bucket_is_near_change(sketch, net, key, row)
+  it = sketch.bucket_at(row, home(sketch.seed, sketch.shape, key, row))
+  bucket.figure_is_an_own_side(it, key, goal)
+}
+
+// In a row where a key has at most one moving neighbor, its figure is its true change.
+proof fn figure_is_true<B: Counters>(
+  it: B,
+  periods: Periods,
+  seed: u64,
+  shape: Shape,
+  key: List<u8>,
+  row: Size,
+  goal: Int,
+) {
+  spec column = home(seed, shape, key, row)
+
+  require key.size == shape.key_size, it.key_size() == key.size
+  require every part: Part {
+    it.counter(part) == periods.counter(seed, shape, Cell { row, column, part })
+  }
+
+  spec is_true =
+    it.figure_reaches(key, goal) == goes_as_far(periods.change_of(key), goal * it.denominator())
+  claim if periods.is_nearly_alone(seed, shape, key, row) { is_true }
+
+  prove every other: List<u8> {
+    if periods.is_only_neighbor(seed, shape, key, other, row) { is_true }
+  } by {
+    is_neighbor = other != key and home(seed, shape, other, row) == column
+    theirs = if is_neighbor { periods.change_of(other) } else { 0 }
+    prove every part: Part {
+      it.counter(part)
+        == (if feeds(key, part) { periods.change_of(key) } else { 0 })
+          + if feeds(other, part) { theirs } else { 0 }
+    } by {
+      two_keys_fill_counter(periods, seed, shape, Cell { row, column, part }, key, other)
+    }
+
+    bucket.one_neighbor_is_parted(it, key, periods.change_of(key), other, theirs, goal)
+  }
+}
+
+// If no third key in a counter changed, it holds just the two keys' changes.
+proof fn two_keys_fill_counter(
+  periods: Periods,
+  seed: u64,
+  shape: Shape,
+  cell: Cell,
+  key: [u8],
+  other: [u8],
+) {
+  require every third: List<u8> {
+    if third != key and third != other and is_counted_in(seed, shape, third, cell) {
+      periods.change_of(third) == 0
+    }
+  }
+
+  claim periods.counter(seed, shape, cell)
+    == (if is_counted_in(seed, shape, key, cell) { periods.change_of(key) } else { 0 })
+      + if other != key and is_counted_in(seed, shape, other, cell) {
+        periods.change_of(other)
+      } else {
+        0
+      }
+
+  removing_a_change(periods, seed, shape, cell, key)
+  removing_a_change(periods.without(key), seed, shape, cell, other)
+  steady_keys_cancel(periods.without(key).without(other), seed, shape, cell)
+}
+
+proof fn rounding_keeps_reach(top: Int, bottom: Int, goal: Int) {
+  require bottom > 0, goal != 0
+  claim goes_as_far(top / bottom, goal) == goes_as_far(top, goal * bottom)
+}
