@@ -122,7 +122,9 @@ internal trait Counters {
   side(self, at: Int, bit: Bit, value: Bool) -> Self.Numerator uses nothing
     proved require 0 <= at < @key_size()
 
-  // How far a side is from zero.
+  // How far the total, or a side, is from zero.
+  total_moved(self) -> Self.Numerator uses nothing
+
   moved(self, at: Int, bit: Bit, value: Bool) -> Self.Numerator uses nothing
     proved require 0 <= at < @key_size()
 
@@ -149,6 +151,7 @@ pub Bucket is Counters {
     if value { @ones[at][bit] } else { @total - @ones[at][bit] }
   }
 
+  fn total_moved(self) -> Int { @total.abs() }
   fn moved(self, at: Int, bit: Bit, value: Bool) -> Int { @side(at, bit, value).abs() }
   fn rounded_side(self, at: Int, bit: Bit, value: Bool) -> Estimate { @side(at, bit, value) }
 
@@ -229,8 +232,8 @@ fn Counters.clearest_bit(self, key: [u8]) -> (Size, Bit) {
 internal fn Counters.is_quiet(self, threshold: Int) -> Bool {
   claim result == @stays_under(threshold)
 
-  (total, limit) = (@total_numerator(), @numerator_of(threshold))
-  if max(total, 0 - total) >= limit { return false }  // A Number has no `abs`.
+  limit = @numerator_of(threshold)
+  if @total_moved() >= limit { return false }
   for at in 0..@key_size() {
     for bit in 0..8 {
       if max(@moved(at, bit, true), @moved(at, bit, false)) >= limit { return false }

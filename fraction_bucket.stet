@@ -60,6 +60,7 @@ pub FractionBucket is Counters {
     if value { @ones[at][bit] } else { @total - @ones[at][bit] }
   }
 
+  fn total_moved(self) -> i128 { @total.abs() }
   fn moved(self, at: Int, bit: Bit, value: Bool) -> i128 { @side(at, bit, value).abs() }
 
   fn rounded_side(self, at: Int, bit: Bit, value: Bool) -> Estimate {
