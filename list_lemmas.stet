@@ -1,4 +1,4 @@
-// Lemmas about counting the items of plain lists.
+// Lemmas about counting and adding up the items of plain lists.
 
 internal proof fn one_is_counted(size: Int, at: Int, is_counted: fn(Int) -> Bool) {
   require 0 <= at < size, is_counted(at)
@@ -25,4 +25,24 @@ internal proof fn counts_agree<T: Exact>(
 ) {
   require every at in 0..items.size { by_value(items[at]) == by_position(at) }
   claim items.count(by_value) == range_list(0, items.size).count(by_position)
+}
+
+// A sum of weighted differences is the weighted difference of the sums.
+internal proof fn sum_distributes<T: Exact>(
+  items: [T],
+  difference: fn(T) -> Int,
+  first: fn(T) -> Int,
+  first_weight: Int,
+  second: fn(T) -> Int,
+  second_weight: Int,
+) {
+  require every item in items {
+    difference(item) == first(item) * first_weight - second(item) * second_weight
+  }
+
+  claim items.sum(difference) == items.sum(first) * first_weight - items.sum(second) * second_weight
+
+  if items.size > 0 {
+    sum_distributes(items[..items.size - 1], difference, first, first_weight, second, second_weight)
+  }
 }

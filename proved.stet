@@ -4,26 +4,47 @@
 
 import bytes
 import ./movers {
-  Cell, Entry, Estimate, Growth, Overflow, RefusedEntry, Threshold, WrongKeySize, Report, Shape,
-  Sketch, home, is_counted_in, lists, total_in,
+  Cell, Comparison, Entry, Estimate, Growth, Overflow, RefusedEntry, Threshold, WrongKeySize,
+  Report, Shape, Sketch, home, is_counted_in, lists, total_in,
 }
 import ./growth { Ratio }
 import ./bucket { Bit, Counters, Part, feeds, fits, goes_as_far, is_set }
-import ./list_lemmas { count_grows }
+import ./list_lemmas { count_grows, sum_distributes }
 
 part proved/counting, proved/estimates, proved/noise
 
-// Two periods to compare at a growth of `top / bottom`. Subtracting is a growth of 1.
-spec data Periods { period: List<Entry>, baseline: List<Entry>, top: Int, bottom: Int }
+// The traffic of two periods, the sketches to count it in, and the growth to compare them at.
+pub data Periods {
+  seed: u64,
+  shape: Shape,
+  period: List<Entry>,
+  baseline: List<Entry>,
+  growth: Growth,
+}
+
+// The laws about subtracting require this, so that a key's change is the difference of its counts.
+spec fn Periods.has_growth_of_one(self) -> Bool {
+  @growth.numerator == 1 and @growth.denominator == 1
+}
 
 // Adds up the amounts of one key.
 spec fn count_of(key: [u8], entries: [Entry]) -> Int {
   entries.sum(entry => if entry.key == key { entry.amount } else { 0 })
 }
 
-// A key's true change, times `bottom`.
+// A key's true change, times the growth's denominator.
 spec fn Periods.change_of(self, key: [u8]) -> Int {
-  count_of(key, @period) * @bottom - count_of(key, @baseline) * @top
+  count_of(key, @period) * @growth.denominator - count_of(key, @baseline) * @growth.numerator
+}
+
+// Lists each key that occurs, once.
+spec fn keys_in(entries: [Entry]) -> [List<u8>] {
+  claim result.all_distinct(key => key)
+  claim every entry in entries { result.has(entry.key) }
+
+  last = entries.last() else return []
+  earlier = keys_in(entries[..entries.size - 1])
+  if earlier.has(last.key) { earlier } else { earlier + [last.key] }
 }
 
 spec fn Periods.without(self, key: [u8]) -> Periods {
@@ -39,6 +60,8 @@ spec fn is_ordinary(shape: Shape, entries: [Entry]) -> Bool {
   fits(volume(entries)) and every entry in entries { entry.key.size == shape.key_size }
 }
 
+spec fn Periods.are_ordinary(self) -> Bool { is_ordinary(@shape, @period + @baseline) }
+
 // Adds up all the amounts, ignoring their signs.
 spec fn volume(entries: [Entry]) -> Int { entries.sum(entry => entry.amount.abs()) }
 
@@ -50,41 +73,58 @@ spec fn is_net(net: [Entry], later: [Entry], earlier: [Entry]) -> Bool {
 }
 
 // Subtracting two periods gives the sketch of any list of their net changes.
-pub fn difference_is_net(
-  seed: u64,
-  shape: Shape,
-  later: [Entry],
-  earlier: [Entry],
-  net: [Entry],
-) -> Bool {
-  proved require is_net(net, later, earlier)
-  claim if is_ordinary(shape, later + earlier) and is_ordinary(shape, net) { succeeds }
+pub fn difference_is_net(periods: Periods, net: [Entry]) -> Bool {
+  proved require periods.has_growth_of_one()
+  proved require every key: List<u8> { count_of(key, net) == periods.change_of(key) }
+  claim if periods.are_ordinary() and is_ordinary(periods.shape, net) { succeeds }
   claim if succeeds { result }
 
-  difference = difference_of(seed, shape, later, earlier)
-  expected = sketch_of(seed, shape, net)
+  difference = periods.subtract()
+  expected = sketch_of(periods.seed, periods.shape, net)
+  prove every cell: Cell { difference.counter(cell) == expected.counter(cell) } by {
+    net_changes_fill_counter(periods, cell, net)
+  }
+
   proof movers.counters_decide(difference, expected)
   difference == expected
 }
 
-// Two periods in which every key has the same count report nothing.
-pub fn subtract_identical(
-  seed: u64,
-  shape: Shape,
-  later: [Entry],
-  earlier: [Entry],
-  threshold: Threshold,
-) -> Report {
-  proved require every key: List<u8> { count_of(key, later) == count_of(key, earlier) }
-  claim if is_ordinary(shape, later + earlier) { succeeds }
-  claim if succeeds {
-    result.risers.is_empty() and result.fallers.is_empty() and result.crowded_buckets == 0
-  }
+spec fn Periods.are_steady(self) -> Bool {
+  every key: List<u8> { @change_of(key) == 0 }
+}
 
-  difference = difference_of(seed, shape, later, earlier)
-  prove is_sketch_of(difference, [])
+spec fn is_empty(report: Report) -> Bool {
+  report.risers.is_empty() and report.fallers.is_empty() and report.crowded_buckets == 0
+}
+
+// Two periods in which every key has the same count report nothing.
+pub fn subtract_identical(periods: Periods, threshold: Threshold) -> Report {
+  proved require periods.has_growth_of_one(), periods.are_steady()
+  claim if periods.are_ordinary() { succeeds }
+  claim if succeeds { is_empty(result) }
+
+  difference = periods.subtract()
+  proof steady_periods_cancel(periods)
   proof movers.zeros_are_quiet(difference, threshold)
   difference.report(threshold)
+}
+
+// Keys that all grew alike report nothing, and aren't refused however large the growth's terms are.
+pub fn compare_proportional(periods: Periods, threshold: Threshold) -> Report {
+  proved require periods.are_steady()
+  claim if is_ordinary(periods.shape, periods.period)
+      and is_ordinary(periods.shape, periods.baseline) {
+    succeeds
+  }
+
+  claim if succeeds { is_empty(result) }
+
+  (period, baseline) = periods.sketches()
+  proof steady_periods_cancel(periods)
+  proof movers.proportional_counters_compare(period, baseline, periods.growth)
+  comparison = period.compare(baseline, periods.growth)
+  proof movers.no_changes_are_quiet(comparison.grid(), period, baseline, periods.growth, threshold)
+  comparison.report(threshold)
 }
 
 // How far the other keys in a key's bucket moved, in all.
@@ -321,33 +361,30 @@ pub fn spare_steady_key(
   sketch.report(threshold)
 }
 
+// The column that a key hashes to.
+spec fn Periods.home(self, key: [u8], row: Size) -> Int { home(@seed, @shape, key, row) }
+
+// Whether two different keys share a bucket in a row.
+spec fn Periods.are_neighbors(self, key: [u8], other: [u8], row: Size) -> Bool {
+  other != key and @home(other, row) == @home(key, row)
+}
+
 // Whether, in a key's bucket, nothing changed but for that key and `other`, which may be the same.
-spec fn Periods.is_only_neighbor(
-  self,
-  seed: u64,
-  shape: Shape,
-  key: [u8],
-  other: [u8],
-  row: Int,
-) -> Bool {
-  0 <= row < shape.rows and other.size == key.size and every third: List<u8> {
-    if third != key
-        and third != other
-        and home(seed, shape, third, row) == home(seed, shape, key, row) {
-      @change_of(third) == 0
-    }
+spec fn Periods.is_only_neighbor(self, key: [u8], other: [u8], row: Int) -> Bool {
+  0 <= row < @shape.rows and other.size == key.size and every third: List<u8> {
+    if third != other and @are_neighbors(key, third, row) { @change_of(third) == 0 }
   }
 }
 
 // Whether a key shares its bucket with at most one other key that changed.
-spec fn Periods.is_nearly_alone(self, seed: u64, shape: Shape, key: [u8], row: Int) -> Bool {
+spec fn Periods.is_nearly_alone(self, key: [u8], row: Int) -> Bool {
   opaque
 
-  any other: List<u8> { @is_only_neighbor(seed, shape, key, other, row) }
+  any other: List<u8> { @is_only_neighbor(key, other, row) }
 }
 
-spec fn Periods.is_mostly_nearly_alone(self, seed: u64, shape: Shape, key: [u8]) -> Bool {
-  2 * range_list(0, shape.rows).count(row => @is_nearly_alone(seed, shape, key, row)) > shape.rows
+spec fn Periods.is_mostly_nearly_alone(self, key: [u8]) -> Bool {
+  2 * range_list(0, @shape.rows).count(row => @is_nearly_alone(key, row)) > @shape.rows
 }
 
 // Whether a report gives this change for the key, if it lists it at all.
@@ -358,120 +395,36 @@ spec fn only_shows(report: Report, key: [u8], change: Int) -> Bool {
 }
 
 // A key is shown with its true change if, in most rows, at most one of its neighbors changed.
-pub fn show_true_change(
-  seed: u64,
-  shape: Shape,
-  later: [Entry],
-  earlier: [Entry],
-  key: List<u8>,
-  threshold: Threshold,
-) -> (Int, Report) {
-  spec periods = Periods { period: later, baseline: earlier, top: 1, bottom: 1 }
-  spec change = count_of(key, later) - count_of(key, earlier)
+pub fn show_true_change(periods: Periods, key: List<u8>, threshold: Threshold) -> (Int, Report) {
+  spec change = periods.change_of(key)
 
-  proved require key.size == shape.key_size, periods.is_mostly_nearly_alone(seed, shape, key)
-  claim if is_ordinary(shape, later + earlier) { succeeds }
+  proved require periods.has_growth_of_one(), key.size == periods.shape.key_size
+  proved require periods.is_mostly_nearly_alone(key)
+  claim if periods.are_ordinary() { succeeds }
   claim if succeeds { result.0 == change and only_shows(result.1, key, change) }
 
-  sketch = difference_of(seed, shape, later, earlier)
-  prove every row in 0..shape.rows {
-    every goal: Int {
-      if periods.is_nearly_alone(seed, shape, key, row) {
-        sketch.grid().figure_reaches(row, key, goal) == goes_as_far(change, goal)
-      }
-    }
-  } by {
-    it = sketch.bucket_at(row, home(seed, shape, key, row))
-    figure_is_true(it, periods, seed, shape, key, row, goal)
-  }
-
-  prove sketch.grid().most_figures_round_to(key, change) by {
-    count_grows(
-      range_list(0, shape.rows),
-      row => periods.is_nearly_alone(seed, shape, key, row),
-      row => sketch.grid().figure_rounds_to(row, key, change),
-    )
-  }
-
-  proof movers.majority_decides(sketch.grid(), key, change)
-  (sketch.estimate(key), sketch.report(threshold))
+  difference = periods.subtract()
+  proof most_figures_are_true(periods, difference, key)
+  proof movers.majority_decides(difference.grid(), key, change)
+  (difference.estimate(key), difference.report(threshold))
 }
 
 // The same holds in a comparison, where the true change is rounded toward zero.
 pub fn show_true_compared_change(
-  seed: u64,
-  shape: Shape,
-  period: [Entry],
-  baseline: [Entry],
-  growth: Growth,
+  periods: Periods,
   key: List<u8>,
   threshold: Threshold,
 ) -> (Int, Report) {
-  spec periods = Periods { period, baseline, top: growth.numerator, bottom: growth.denominator }
-  spec change = periods.change_of(key) / growth.denominator
+  spec change = periods.change_of(key) / periods.growth.denominator
 
-  proved require key.size == shape.key_size, periods.is_mostly_nearly_alone(seed, shape, key)
+  proved require key.size == periods.shape.key_size, periods.is_mostly_nearly_alone(key)
   claim if succeeds { result.0 == change and only_shows(result.1, key, change) }
 
-  (now, then) = (sketch_of(seed, shape, period), sketch_of(seed, shape, baseline))
-  comparison = now.compare(then, growth)
-  prove every row in 0..shape.rows {
-    every goal: Int {
-      if goal != 0 and periods.is_nearly_alone(seed, shape, key, row) {
-        comparison.grid().figure_reaches(row, key, goal) == goes_as_far(change, goal)
-      }
-    }
-  } by {
-    it = comparison.bucket_at(row, home(seed, shape, key, row))
-    figure_is_true(it, periods, seed, shape, key, row, goal)
-    rounding_keeps_reach(periods.change_of(key), growth.denominator, goal)
-  }
-
-  prove comparison.grid().most_figures_round_to(key, change) by {
-    count_grows(
-      range_list(0, shape.rows),
-      row => periods.is_nearly_alone(seed, shape, key, row),
-      row => comparison.grid().figure_rounds_to(row, key, change),
-    )
-  }
-
+  (period, baseline) = periods.sketches()
+  comparison = period.compare(baseline, periods.growth)
+  proof most_compared_figures_are_true(periods, period, baseline, comparison, key)
   proof movers.majority_decides(comparison.grid(), key, change)
   (comparison.estimate(key), comparison.report(threshold))
-}
-
-// Whether every key's count is its baseline count times the growth.
-spec fn is_in_proportion(period: [Entry], baseline: [Entry], growth: Growth) -> Bool {
-  every key: List<u8> {
-    count_of(key, period) * growth.denominator == count_of(key, baseline) * growth.numerator
-  }
-}
-
-// Keys that all grew alike report nothing, and aren't refused however large the growth's terms are.
-pub fn compare_proportional(
-  seed: u64,
-  shape: Shape,
-  period: [Entry],
-  baseline: [Entry],
-  growth: Growth,
-  threshold: Threshold,
-) -> Report {
-  proved require is_in_proportion(period, baseline, growth)
-  claim if is_ordinary(shape, period) and is_ordinary(shape, baseline) { succeeds }
-  claim if succeeds {
-    result.risers.is_empty() and result.fallers.is_empty() and result.crowded_buckets == 0
-  }
-
-  (now, then) = (sketch_of(seed, shape, period), sketch_of(seed, shape, baseline))
-  prove every cell: Cell {
-    now.counter(cell) * growth.denominator == then.counter(cell) * growth.numerator
-  } by {
-    totals_keep_proportion(seed, shape, cell, period, baseline, growth)
-  }
-
-  proof movers.proportional_counters_compare(now, then, growth)
-  comparison = now.compare(then, growth)
-  proof movers.no_changes_are_quiet(comparison.grid(), now, then, growth, threshold)
-  comparison.report(threshold)
 }
 
 // A growth that more than half of the measured buckets share is the one that's measured.

@@ -21,6 +21,25 @@ fn sketch_of(seed: u64, shape: Shape, entries: [Entry]) -> Sketch {
   sketch
 }
 
+// Returns the sketches of the period and the baseline.
+fn Periods.sketches(self) -> (Sketch, Sketch) {
+  claim if is_ordinary(@shape, @period) and is_ordinary(@shape, @baseline) { succeeds }
+  claim if succeeds { @are_counted_in(result.0, result.1) }
+
+  (sketch_of(@seed, @shape, @period), sketch_of(@seed, @shape, @baseline))
+}
+
+fn Periods.subtract(self) -> Sketch {
+  proved require @has_growth_of_one()
+  claim if @are_ordinary() { succeeds }
+  claim if succeeds { @has_difference(result) }
+
+  (period, baseline) = @sketches()
+  proof movers.small_counters_combine(period, volume(@period), baseline, volume(@baseline))
+  period.minus(baseline)
+}
+
+// The laws about noise still take their periods as three lists.
 fn difference_of(seed: u64, shape: Shape, later: [Entry], earlier: [Entry]) -> Sketch {
   claim if is_ordinary(shape, later + earlier) { succeeds }
   claim if succeeds { result.seed == seed and result.shape == shape }
@@ -30,16 +49,8 @@ fn difference_of(seed: u64, shape: Shape, later: [Entry], earlier: [Entry]) -> S
     }
   }
 
-  claim if succeeds {
-    every cell: Cell {
-      result.counter(cell)
-        == total_in(seed, shape, cell, later) - total_in(seed, shape, cell, earlier)
-    }
-  }
-
-  (now, then) = (sketch_of(seed, shape, later), sketch_of(seed, shape, earlier))
-  proof movers.small_counters_combine(now, volume(later), then, volume(earlier))
-  difference = now.minus(then)
+  periods = Periods { seed, shape, period: later, baseline: earlier, growth: Growth.new(1, 1) }
+  difference = periods.subtract()
   prove every net: List<Entry> {
     every cell: Cell {
       if is_net(net, later, earlier) {
@@ -47,7 +58,7 @@ fn difference_of(seed: u64, shape: Shape, later: [Entry], earlier: [Entry]) -> S
       }
     }
   } by {
-    totals_follow_counts(seed, shape, cell, later, earlier, net)
+    net_changes_fill_counter(periods, cell, net)
   }
 
   difference
@@ -60,97 +71,108 @@ spec fn is_sketch_of(sketch: Sketch, entries: [Entry]) -> Bool {
   }
 }
 
-// The true change in a counter, times `bottom`.
-spec fn Periods.counter(self, seed: u64, shape: Shape, cell: Cell) -> Int {
-  total_in(seed, shape, cell, @period) * @bottom - total_in(seed, shape, cell, @baseline) * @top
+spec fn Periods.are_counted_in(self, period: Sketch, baseline: Sketch) -> Bool {
+  period.seed == @seed
+    and period.shape == @shape
+    and is_sketch_of(period, @period)
+    and baseline.seed == @seed
+    and baseline.shape == @shape
+    and is_sketch_of(baseline, @baseline)
+}
+
+// The true change in a counter, times the growth's denominator.
+spec fn Periods.counter(self, cell: Cell) -> Int {
+  total_in(@seed, @shape, cell, @period) * @growth.denominator
+    - total_in(@seed, @shape, cell, @baseline) * @growth.numerator
+}
+
+// How much of that comes from one key.
+spec fn Periods.share_of(self, key: [u8], cell: Cell) -> Int {
+  if is_counted_in(@seed, @shape, key, cell) { @change_of(key) } else { 0 }
+}
+
+// Whether a sketch's counters hold the true changes.
+spec fn Periods.has_difference(self, sketch: Sketch) -> Bool {
+  sketch.seed == @seed
+    and sketch.shape == @shape
+    and every cell: Cell { sketch.counter(cell) == @counter(cell) }
 }
 
 // A counter depends on each key's count, and not on how that was split up or ordered. The induction
-// removes one key at a time from all three lists.
+// removes one key at a time, and the lemmas below follow from it.
 proof fn totals_follow_counts(
   seed: u64,
   shape: Shape,
   cell: Cell,
-  later: [Entry],
-  earlier: [Entry],
-  net: [Entry],
+  entries: [Entry],
+  keys: [List<u8>],
 ) {
-  require is_net(net, later, earlier)
-  claim total_in(seed, shape, cell, net)
-    == total_in(seed, shape, cell, later) - total_in(seed, shape, cell, earlier)
-  decreases later.size + earlier.size + net.size
-
-  if later.size + earlier.size + net.size > 0 {
-    key = if later.size > 0 {
-      later[0].key
-    } else if earlier.size > 0 {
-      earlier[0].key
+  require keys.all_distinct(key => key), every entry in entries { keys.has(entry.key) }
+  claim total_in(seed, shape, cell, entries)
+    == keys.sum(key => if is_counted_in(seed, shape, key, cell) {
+      count_of(key, entries)
     } else {
-      net[0].key
-    }
+      0
+    })
 
-    removing_a_key(seed, shape, cell, key, later)
-    removing_a_key(seed, shape, cell, key, earlier)
-    removing_a_key(seed, shape, cell, key, net)
-    totals_follow_counts(
-      seed,
-      shape,
-      cell,
-      without(key, later),
-      without(key, earlier),
-      without(key, net),
-    )
+  decreases keys.size
+
+  if keys.last() is some(last) {
+    removing_a_key(seed, shape, cell, last, entries)
+    totals_follow_counts(seed, shape, cell, without(last, entries), keys[..keys.size - 1])
   }
 }
 
-// Counters are in the same proportion as the keys' counts, by the same induction.
-proof fn totals_keep_proportion(
-  seed: u64,
-  shape: Shape,
-  cell: Cell,
-  period: [Entry],
-  baseline: [Entry],
-  growth: Growth,
-) {
-  require is_in_proportion(period, baseline, growth)
-  claim total_in(seed, shape, cell, period) * growth.denominator
-    == total_in(seed, shape, cell, baseline) * growth.numerator
-  decreases period.size + baseline.size
+proof fn shares_fill_counter(periods: Periods, cell: Cell, keys: [List<u8>]) {
+  require keys.all_distinct(key => key)
+  require every entry in periods.period + periods.baseline { keys.has(entry.key) }
+  claim periods.counter(cell) == keys.sum(key => periods.share_of(key, cell))
 
-  if period.size + baseline.size > 0 {
-    key = if period.size > 0 { period[0].key } else { baseline[0].key }
-    removing_a_key(seed, shape, cell, key, period)
-    removing_a_key(seed, shape, cell, key, baseline)
-    totals_keep_proportion(seed, shape, cell, without(key, period), without(key, baseline), growth)
-  }
+  Periods { seed, shape, period, baseline, growth } = periods
+  totals_follow_counts(seed, shape, cell, period, keys)
+  totals_follow_counts(seed, shape, cell, baseline, keys)
+  sum_distributes(
+    keys,
+    key => periods.share_of(key, cell),
+    key => if is_counted_in(seed, shape, key, cell) { count_of(key, period) } else { 0 },
+    growth.denominator,
+    key => if is_counted_in(seed, shape, key, cell) { count_of(key, baseline) } else { 0 },
+    growth.numerator,
+  )
 }
 
-proof fn steady_keys_cancel(periods: Periods, seed: u64, shape: Shape, cell: Cell) {
-  require every key: List<u8> {
-    if is_counted_in(seed, shape, key, cell) { periods.change_of(key) == 0 }
-  }
+proof fn net_changes_fill_counter(periods: Periods, cell: Cell, net: [Entry]) {
+  require every key: List<u8> { count_of(key, net) == periods.change_of(key) }
+  claim periods.counter(cell) == total_in(periods.seed, periods.shape, cell, net)
 
-  claim periods.counter(seed, shape, cell) == 0
-  decreases periods.period.size + periods.baseline.size
-
-  if periods.period.size + periods.baseline.size > 0 {
-    key = if periods.period.size > 0 { periods.period[0].key } else { periods.baseline[0].key }
-    removing_a_change(periods, seed, shape, cell, key)
-    steady_keys_cancel(periods.without(key), seed, shape, cell)
-  }
+  keys = keys_in(periods.period + periods.baseline + net)
+  shares_fill_counter(periods, cell, keys)
+  totals_follow_counts(periods.seed, periods.shape, cell, net, keys)
 }
 
-proof fn removing_a_change(periods: Periods, seed: u64, shape: Shape, cell: Cell, key: [u8]) {
+proof fn steady_keys_cancel(periods: Periods, cell: Cell) {
+  require every key: List<u8> { periods.share_of(key, cell) == 0 }
+  claim periods.counter(cell) == 0
+
+  keys = keys_in(periods.period + periods.baseline)
+  shares_fill_counter(periods, cell, keys)
+  sum_same(keys, key => periods.share_of(key, cell), _ => 0)
+}
+
+proof fn steady_periods_cancel(periods: Periods) {
+  require periods.are_steady()
+  claim every cell: Cell { periods.counter(cell) == 0 } by { steady_keys_cancel(periods, cell) }
+}
+
+proof fn removing_a_change(periods: Periods, cell: Cell, key: [u8]) {
   claim every other: List<u8> {
     periods.without(key).change_of(other) == if other == key { 0 } else { periods.change_of(other) }
   }
 
-  claim periods.counter(seed, shape, cell)
-    == periods.without(key).counter(seed, shape, cell)
-      + if is_counted_in(seed, shape, key, cell) { periods.change_of(key) } else { 0 }
+  claim periods.counter(cell) == periods.without(key).counter(cell) + periods.share_of(key, cell)
 
-  removing_a_key(seed, shape, cell, key, periods.period)
-  removing_a_key(seed, shape, cell, key, periods.baseline)
+  removing_a_key(periods.seed, periods.shape, cell, key, periods.period)
+  removing_a_key(periods.seed, periods.shape, cell, key, periods.baseline)
 }
 
 proof fn removing_a_key(seed: u64, shape: Shape, cell: Cell, key: [u8], entries: [Entry]) {

@@ -69,38 +69,85 @@ proof fn figure_is_near_change(sketch: Sketch, net: [Entry], key: List<u8>, row:
   bucket.figure_is_an_own_side(it, key, goal)
 }
 
-// In a row where a key has at most one moving neighbor, its figure is its true change.
-proof fn figure_is_true<B: Counters>(
-  it: B,
-  periods: Periods,
-  seed: u64,
-  shape: Shape,
-  key: List<u8>,
-  row: Size,
-  goal: Int,
-) {
-  spec column = home(seed, shape, key, row)
+proof fn most_figures_are_true(periods: Periods, sketch: Sketch, key: List<u8>) {
+  require periods.has_difference(sketch)
+  require key.size == periods.shape.key_size, periods.is_mostly_nearly_alone(key)
 
-  require key.size == shape.key_size, it.key_size() == key.size
+  spec change = periods.change_of(key)
+  claim sketch.grid().most_figures_round_to(key, change)
+
+  prove every row in 0..periods.shape.rows {
+    every goal: Int {
+      if periods.is_nearly_alone(key, row) {
+        sketch.grid().figure_reaches(row, key, goal) == goes_as_far(change, goal)
+      }
+    }
+  } by {
+    figure_is_true(periods, sketch.bucket_at(row, periods.home(key, row)), key, row, goal)
+  }
+
+  count_grows(
+    range_list(0, periods.shape.rows),
+    row => periods.is_nearly_alone(key, row),
+    row => sketch.grid().figure_rounds_to(row, key, change),
+  )
+}
+
+proof fn most_compared_figures_are_true(
+  periods: Periods,
+  period: Sketch,
+  baseline: Sketch,
+  comparison: Comparison,
+  key: List<u8>,
+) {
+  require periods.are_counted_in(period, baseline)
+  require comparison.grid().holds_changes(period, baseline, periods.growth)
+  require key.size == periods.shape.key_size, periods.is_mostly_nearly_alone(key)
+
+  spec change = periods.change_of(key) / periods.growth.denominator
+  claim comparison.grid().most_figures_round_to(key, change)
+
+  prove every row in 0..periods.shape.rows {
+    every goal: Int {
+      if goal != 0 and periods.is_nearly_alone(key, row) {
+        comparison.grid().figure_reaches(row, key, goal) == goes_as_far(change, goal)
+      }
+    }
+  } by {
+    figure_is_true(periods, comparison.bucket_at(row, periods.home(key, row)), key, row, goal)
+    rounding_keeps_reach(periods.change_of(key), periods.growth.denominator, goal)
+  }
+
+  count_grows(
+    range_list(0, periods.shape.rows),
+    row => periods.is_nearly_alone(key, row),
+    row => comparison.grid().figure_rounds_to(row, key, change),
+  )
+}
+
+// In a row where a key has at most one moving neighbor, its figure is its true change.
+proof fn figure_is_true<B: Counters>(periods: Periods, it: B, key: List<u8>, row: Size, goal: Int) {
+  spec column = periods.home(key, row)
+
+  require key.size == periods.shape.key_size, it.key_size() == key.size
   require every part: Part {
-    it.counter(part) == periods.counter(seed, shape, Cell { row, column, part })
+    it.counter(part) == periods.counter(Cell { row, column, part })
   }
 
   spec is_true =
     it.figure_reaches(key, goal) == goes_as_far(periods.change_of(key), goal * it.denominator())
-  claim if periods.is_nearly_alone(seed, shape, key, row) { is_true }
+  claim if periods.is_nearly_alone(key, row) { is_true }
 
   prove every other: List<u8> {
-    if periods.is_only_neighbor(seed, shape, key, other, row) { is_true }
+    if periods.is_only_neighbor(key, other, row) { is_true }
   } by {
-    is_neighbor = other != key and home(seed, shape, other, row) == column
-    theirs = if is_neighbor { periods.change_of(other) } else { 0 }
+    theirs = if periods.are_neighbors(key, other, row) { periods.change_of(other) } else { 0 }
     prove every part: Part {
       it.counter(part)
         == (if feeds(key, part) { periods.change_of(key) } else { 0 })
           + if feeds(other, part) { theirs } else { 0 }
     } by {
-      two_keys_fill_counter(periods, seed, shape, Cell { row, column, part }, key, other)
+      two_keys_fill_counter(periods, Cell { row, column, part }, key, other)
     }
 
     bucket.one_neighbor_is_parted(it, key, periods.change_of(key), other, theirs, goal)
@@ -108,31 +155,17 @@ proof fn figure_is_true<B: Counters>(
 }
 
 // If no third key in a counter changed, it holds just the two keys' changes.
-proof fn two_keys_fill_counter(
-  periods: Periods,
-  seed: u64,
-  shape: Shape,
-  cell: Cell,
-  key: [u8],
-  other: [u8],
-) {
+proof fn two_keys_fill_counter(periods: Periods, cell: Cell, key: [u8], other: [u8]) {
   require every third: List<u8> {
-    if third != key and third != other and is_counted_in(seed, shape, third, cell) {
-      periods.change_of(third) == 0
-    }
+    if third != key and third != other { periods.share_of(third, cell) == 0 }
   }
 
-  claim periods.counter(seed, shape, cell)
-    == (if is_counted_in(seed, shape, key, cell) { periods.change_of(key) } else { 0 })
-      + if other != key and is_counted_in(seed, shape, other, cell) {
-        periods.change_of(other)
-      } else {
-        0
-      }
+  claim periods.counter(cell)
+    == periods.share_of(key, cell) + if other != key { periods.share_of(other, cell) } else { 0 }
 
-  removing_a_change(periods, seed, shape, cell, key)
-  removing_a_change(periods.without(key), seed, shape, cell, other)
-  steady_keys_cancel(periods.without(key).without(other), seed, shape, cell)
+  removing_a_change(periods, cell, key)
+  removing_a_change(periods.without(key), cell, other)
+  steady_keys_cancel(periods.without(key).without(other), cell)
 }
 
 proof fn rounding_keeps_reach(top: Int, bottom: Int, goal: Int) {
