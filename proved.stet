@@ -37,24 +37,6 @@ spec fn Periods.change_of(self, key: [u8]) -> Int {
   count_of(key, @period) * @growth.denominator - count_of(key, @baseline) * @growth.numerator
 }
 
-// Lists each key that occurs, once.
-spec fn keys_in(entries: [Entry]) -> [List<u8>] {
-  claim result.all_distinct(key => key)
-  claim every entry in entries { result.has(entry.key) }
-
-  last = entries.last() else return []
-  earlier = keys_in(entries[..entries.size - 1])
-  if earlier.has(last.key) { earlier } else { earlier + [last.key] }
-}
-
-spec fn Periods.without(self, key: [u8]) -> Periods {
-  Periods { ..self, period: without(key, @period), baseline: without(key, @baseline) }
-}
-
-spec fn without(key: [u8], entries: [Entry]) -> [Entry] {
-  entries.filter(entry => entry.key != key)
-}
-
 // Traffic that must never be refused, whatever the seed and the shape.
 spec fn is_ordinary(shape: Shape, entries: [Entry]) -> Bool {
   fits(volume(entries)) and every entry in entries { entry.key.size == shape.key_size }
@@ -64,13 +46,6 @@ spec fn Periods.are_ordinary(self) -> Bool { is_ordinary(@shape, @period + @base
 
 // Adds up all the amounts, ignoring their signs.
 spec fn volume(entries: [Entry]) -> Int { entries.sum(entry => entry.amount.abs()) }
-
-// Whether `net` gives each key's change between two periods.
-spec fn is_net(net: [Entry], later: [Entry], earlier: [Entry]) -> Bool {
-  every key: List<u8> {
-    count_of(key, net) == count_of(key, later) - count_of(key, earlier)
-  }
-}
 
 // Subtracting two periods gives the sketch of any list of their net changes.
 pub fn difference_is_net(periods: Periods, net: [Entry]) -> Bool {
@@ -127,207 +102,153 @@ pub fn compare_proportional(periods: Periods, threshold: Threshold) -> Report {
   comparison.report(threshold)
 }
 
-// How far the other keys in a key's bucket moved, in all.
-spec fn noise(seed: u64, shape: Shape, net: [Entry], key: [u8], row: Size) -> Int {
-  net.sum(
-    entry => if entry.key != key
-        and home(seed, shape, entry.key, row) == home(seed, shape, key, row) {
-      entry.amount.abs()
-    } else {
-      0
-    }
-  )
+// The column that a key hashes to.
+spec fn Periods.home(self, key: [u8], row: Size) -> Int { home(@seed, @shape, key, row) }
+
+// Whether two different keys share a bucket in a row.
+spec fn Periods.are_neighbors(self, key: [u8], other: [u8], row: Size) -> Bool {
+  other != key and @home(other, row) == @home(key, row)
 }
 
-spec fn is_clear(
-  seed: u64,
-  shape: Shape,
-  net: [Entry],
-  key: [u8],
-  row: Int,
-  threshold: Int,
-) -> Bool {
-  0 <= row < shape.rows
-    and count_of(key, net).abs() >= noise(seed, shape, net, key, row) + threshold
+// How far the other keys in a key's bucket moved, in all.
+spec fn Periods.noise(self, key: [u8], row: Size) -> Int {
+  @noise_from(keys_in(@period + @baseline), key, row)
+}
+
+spec fn Periods.noise_from(self, others: [List<u8>], key: [u8], row: Size) -> Int {
+  others.sum(other => if @are_neighbors(key, other, row) { @change_of(other).abs() } else { 0 })
+}
+
+// Lists each key that occurs, once.
+spec fn keys_in(entries: [Entry]) -> [List<u8>] {
+  claim result.all_distinct(key => key)
+  claim every entry in entries { result.has(entry.key) }
+
+  last = entries.last() else return []
+  earlier = keys_in(entries[..entries.size - 1])
+  if earlier.has(last.key) { earlier } else { earlier + [last.key] }
+}
+
+// Whether a key's change beats all its neighbors' together by the threshold.
+spec fn Periods.is_clear(self, key: [u8], row: Int, threshold: Int) -> Bool {
+  0 <= row < @shape.rows and @change_of(key).abs() >= @noise(key, row) + threshold
+}
+
+spec fn Periods.is_mostly_clear(self, key: [u8], threshold: Int) -> Bool {
+  2 * range_list(0, @shape.rows).count(row => @is_clear(key, row, threshold)) > @shape.rows
 }
 
 // A change isn't missed if, in most rows, it beats all its neighbors together by the threshold.
-pub fn find_clear_change(
-  seed: u64,
-  shape: Shape,
-  later: [Entry],
-  earlier: [Entry],
-  net: [Entry],
-  key: List<u8>,
-  threshold: Threshold,
-) -> Report {
-  proved require is_net(net, later, earlier)
-  proved require key.size == shape.key_size
-  proved require 2
-      * range_list(0, shape.rows).count(row => is_clear(seed, shape, net, key, row, threshold))
-    > shape.rows
-  claim if is_ordinary(shape, later + earlier) { succeeds }
+pub fn find_clear_change(periods: Periods, key: List<u8>, threshold: Threshold) -> Report {
+  proved require periods.has_growth_of_one(), key.size == periods.shape.key_size
+  proved require periods.is_mostly_clear(key, threshold)
+  claim if periods.are_ordinary() { succeeds }
   claim if succeeds {
-    lists(if count_of(key, net) > 0 { result.risers } else { result.fallers }, key)
+    lists(if periods.change_of(key) > 0 { result.risers } else { result.fallers }, key)
   }
 
-  sketch = difference_of(seed, shape, later, earlier)
-  spec goal = if count_of(key, net) > 0 { Int(threshold) } else { -threshold }
-  prove every row in 0..shape.rows {
-    if is_clear(seed, shape, net, key, row, threshold) {
-      sketch.grid().is_read_in(row, key, threshold) and sketch.grid().is_backed_in(row, key, goal)
-    }
-  } by {
-    clear_row_agrees(sketch, net, key, row, threshold)
-  }
+  difference = periods.subtract()
+  proof clear_change_is_supported(periods, difference, key, threshold)
+  difference.report(threshold)
+}
 
-  // Without these two steps, the search takes most of a minute.
-  prove sketch.grid().is_read(key, threshold)
-
-  prove sketch.grid().has_majority(key, goal) by {
-    count_grows(
-      range_list(0, shape.rows),
-      row => is_clear(seed, shape, net, key, row, threshold),
-      row => sketch.grid().is_backed_in(row, key, goal),
-    )
-  }
-
-  sketch.report(threshold)
+// The true change in a counter, times the growth's denominator.
+spec fn Periods.counter(self, cell: Cell) -> Int {
+  total_in(@seed, @shape, cell, @period) * @growth.denominator
+    - total_in(@seed, @shape, cell, @baseline) * @growth.numerator
 }
 
 // Whether a key outweighs its neighbors, in a bucket whose total or a side of a bit moved by the
 // threshold.
-spec fn stands_out(
-  seed: u64,
-  shape: Shape,
-  net: [Entry],
-  key: [u8],
-  row: Int,
-  threshold: Int,
-) -> Bool {
-  if not (0 <= row < shape.rows) { return false }
-  column = home(seed, shape, key, row)
-  total = total_in(seed, shape, Cell { row, column, part: :total }, net)
-  count_of(key, net).abs() > noise(seed, shape, net, key, row)
-    and (total.abs() >= threshold or any at in 0..shape.key_size {
+spec fn Periods.stands_out(self, key: [u8], row: Int, threshold: Int) -> Bool {
+  if not (0 <= row < @shape.rows) { return false }
+  column = @home(key, row)
+  total = @counter(Cell { row, column, part: :total })
+  @change_of(key).abs() > @noise(key, row)
+    and (total.abs() >= threshold or any at in 0..@shape.key_size {
       any bit in 0..8 {
-        ones = total_in(seed, shape, Cell { row, column, part: :ones(at, bit) }, net)
+        ones = @counter(Cell { row, column, part: :ones(at, bit) })
         ones.abs() >= threshold or (total - ones).abs() >= threshold
       }
     })
 }
 
+spec fn Periods.mostly_stands_out(self, key: [u8], threshold: Int) -> Bool {
+  2 * range_list(0, @shape.rows).count(row => @stands_out(key, row, threshold)) > @shape.rows
+}
+
 // A key isn't dropped in silence if, in most rows, it outweighs its neighbors in a bucket that
 // moved by the threshold. Either it's listed, or the report admits to a crowd.
-pub fn find_or_flag_change(
-  seed: u64,
-  shape: Shape,
-  later: [Entry],
-  earlier: [Entry],
-  net: [Entry],
-  key: List<u8>,
-  threshold: Threshold,
-) -> Report {
-  proved require is_net(net, later, earlier)
-  proved require key.size == shape.key_size
-  proved require 2
-      * range_list(0, shape.rows).count(row => stands_out(seed, shape, net, key, row, threshold))
-    > shape.rows
-  claim if is_ordinary(shape, later + earlier) { succeeds }
+pub fn find_or_flag_change(periods: Periods, key: List<u8>, threshold: Threshold) -> Report {
+  proved require periods.has_growth_of_one(), key.size == periods.shape.key_size
+  proved require periods.mostly_stands_out(key, threshold)
+  claim if periods.are_ordinary() { succeeds }
   claim if succeeds {
-    lists(if count_of(key, net) > 0 { result.risers } else { result.fallers }, key)
+    lists(if periods.change_of(key) > 0 { result.risers } else { result.fallers }, key)
       or result.crowded_buckets > 0
   }
 
-  sketch = difference_of(seed, shape, later, earlier)
-  report = sketch.report(threshold)
-  spec goal = if count_of(key, net) > 0 { Int(threshold) } else { -threshold }
-  prove every row in 0..shape.rows {
-    if report.crowded_buckets <= 0 and stands_out(seed, shape, net, key, row, threshold) {
-      sketch.grid().is_read_in(row, key, threshold) and sketch.grid().is_backed_in(row, key, goal)
-    }
-  } by {
-    leader_is_backed_or_crowded(sketch, net, key, row, threshold)
-    movers.crowd_is_counted(sketch, row, home(seed, shape, key, row), threshold)
-  }
-
-  prove if report.crowded_buckets <= 0 { sketch.grid().is_read(key, threshold) } by {
-    count_range(range_list(0, shape.rows), row => stands_out(seed, shape, net, key, row, threshold))
-  }
-
-  prove if report.crowded_buckets <= 0 { sketch.grid().has_majority(key, goal) } by {
-    count_grows(
-      range_list(0, shape.rows),
-      row => stands_out(seed, shape, net, key, row, threshold),
-      row => sketch.grid().is_backed_in(row, key, goal),
-    )
-  }
-
+  difference = periods.subtract()
+  report = difference.report(threshold)
+  proof leader_is_supported_or_flagged(periods, difference, report, key, threshold)
   report
+}
+
+// The same periods, as if one key had never occurred.
+spec fn Periods.without(self, key: [u8]) -> Periods {
+  Periods { ..self, period: without(key, @period), baseline: without(key, @baseline) }
+}
+
+spec fn without(key: [u8], entries: [Entry]) -> [Entry] {
+  entries.filter(entry => entry.key != key)
 }
 
 // Two keys that share a bucket crowd it, if each beats the rest of the bucket by the threshold.
 pub fn flag_shared_bucket(
-  seed: u64,
-  shape: Shape,
-  later: [Entry],
-  earlier: [Entry],
-  net: [Entry],
+  periods: Periods,
   first: List<u8>,
   second: List<u8>,
   row: Size,
   threshold: Threshold,
 ) -> Report {
-  proved require is_net(net, later, earlier)
-  proved require first.size == shape.key_size, second.size == shape.key_size, first != second
-  proved require row < shape.rows, home(seed, shape, first, row) == home(seed, shape, second, row)
-  proved require min(count_of(first, net).abs(), count_of(second, net).abs())
-    >= noise(seed, shape, without(second, net), first, row) + threshold
-  claim if is_ordinary(shape, later + earlier) { succeeds }
+  proved require periods.has_growth_of_one()
+  proved require first.size == periods.shape.key_size, second.size == first.size
+  proved require row < periods.shape.rows, periods.are_neighbors(first, second, row)
+  proved require min(periods.change_of(first).abs(), periods.change_of(second).abs())
+    >= periods.without(second).noise(first, row) + threshold
+  claim if periods.are_ordinary() { succeeds }
   claim if succeeds { result.crowded_buckets > 0 }
 
-  sketch = difference_of(seed, shape, later, earlier)
-  proof two_movers_divide(sketch, net, first, second, row, threshold)
-  proof movers.crowd_is_counted(sketch, row, home(seed, shape, first, row), threshold)
-  sketch.report(threshold)
+  difference = periods.subtract()
+  proof two_movers_divide(periods, difference, first, second, row, threshold)
+  proof movers.crowd_is_counted(difference, row, periods.home(first, row), threshold)
+  difference.report(threshold)
 }
 
-spec fn is_within(seed: u64, shape: Shape, net: [Entry], key: [u8], row: Int, error: Int) -> Bool {
-  0 <= row < shape.rows and noise(seed, shape, net, key, row) <= error
+spec fn Periods.is_within(self, key: [u8], row: Int, error: Int) -> Bool {
+  0 <= row < @shape.rows and @noise(key, row) <= error
 }
 
-spec fn is_mostly_within(seed: u64, shape: Shape, net: [Entry], key: [u8], error: Int) -> Bool {
-  2 * range_list(0, shape.rows).count(row => is_within(seed, shape, net, key, row, error))
-    > shape.rows
+spec fn Periods.is_mostly_within(self, key: [u8], error: Int) -> Bool {
+  2 * range_list(0, @shape.rows).count(row => @is_within(key, row, error)) > @shape.rows
 }
 
 // An estimate is off by no more than the key's neighbors moved, in any majority of the rows.
-pub fn estimate_change(
-  seed: u64,
-  shape: Shape,
-  later: [Entry],
-  earlier: [Entry],
-  net: [Entry],
-  key: List<u8>,
-) -> Int {
-  proved require is_net(net, later, earlier)
-  claim if is_ordinary(shape, later + earlier) and key.size == shape.key_size { succeeds }
+pub fn estimate_change(periods: Periods, key: List<u8>) -> Int {
+  proved require periods.has_growth_of_one()
+  claim if periods.are_ordinary() and key.size == periods.shape.key_size { succeeds }
   claim if succeeds {
     every error: Int {
-      if is_mostly_within(seed, shape, net, key, error) {
-        (result - count_of(key, net)).abs() <= error
-      }
+      if periods.is_mostly_within(key, error) { (result - periods.change_of(key)).abs() <= error }
     }
   }
 
-  sketch = difference_of(seed, shape, later, earlier)
-  estimate = sketch.estimate(key)
+  difference = periods.subtract()
+  estimate = difference.estimate(key)
   prove every error: Int {
-    if is_mostly_within(seed, shape, net, key, error) {
-      (estimate - count_of(key, net)).abs() <= error
-    }
+    if periods.is_mostly_within(key, error) { (estimate - periods.change_of(key)).abs() <= error }
   } by {
-    estimate_is_close(sketch, net, key, estimate, error)
+    estimate_is_close(periods, difference, key, estimate, error)
   }
 
   estimate
@@ -336,37 +257,27 @@ pub fn estimate_change(
 // A key isn't blamed for a change unless its own, with what its neighbors could add in any majority
 // of the rows, reaches the threshold in that direction.
 pub fn spare_steady_key(
-  seed: u64,
-  shape: Shape,
-  later: [Entry],
-  earlier: [Entry],
-  net: [Entry],
+  periods: Periods,
   key: List<u8>,
   error: Int,
   threshold: Threshold,
 ) -> Report {
-  proved require is_net(net, later, earlier)
-  proved require key.size == shape.key_size, is_mostly_within(seed, shape, net, key, error)
-  claim if is_ordinary(shape, later + earlier) { succeeds }
-  claim if succeeds and lists(result.risers, key) { count_of(key, net) + error >= threshold }
-  claim if succeeds and lists(result.fallers, key) { count_of(key, net) - error <= -threshold }
+  spec change = periods.change_of(key)
 
-  sketch = difference_of(seed, shape, later, earlier)
+  proved require periods.has_growth_of_one(), key.size == periods.shape.key_size
+  proved require periods.is_mostly_within(key, error)
+  claim if periods.are_ordinary() { succeeds }
+  claim if succeeds and lists(result.risers, key) { change + error >= threshold }
+  claim if succeeds and lists(result.fallers, key) { change - error <= -threshold }
+
+  difference = periods.subtract()
   prove every estimate: Estimate {
-    if sketch.grid().is_estimate(key, estimate) { (estimate - count_of(key, net)).abs() <= error }
+    if difference.grid().is_estimate(key, estimate) { (estimate - change).abs() <= error }
   } by {
-    estimate_is_close(sketch, net, key, estimate, error)
+    estimate_is_close(periods, difference, key, estimate, error)
   }
 
-  sketch.report(threshold)
-}
-
-// The column that a key hashes to.
-spec fn Periods.home(self, key: [u8], row: Size) -> Int { home(@seed, @shape, key, row) }
-
-// Whether two different keys share a bucket in a row.
-spec fn Periods.are_neighbors(self, key: [u8], other: [u8], row: Size) -> Bool {
-  other != key and @home(other, row) == @home(key, row)
+  difference.report(threshold)
 }
 
 // Whether, in a key's bucket, nothing changed but for that key and `other`, which may be the same.

@@ -39,31 +39,6 @@ fn Periods.subtract(self) -> Sketch {
   period.minus(baseline)
 }
 
-// The laws about noise still take their periods as three lists.
-fn difference_of(seed: u64, shape: Shape, later: [Entry], earlier: [Entry]) -> Sketch {
-  claim if is_ordinary(shape, later + earlier) { succeeds }
-  claim if succeeds { result.seed == seed and result.shape == shape }
-  claim if succeeds {
-    every net: List<Entry> {
-      if is_net(net, later, earlier) { is_sketch_of(result, net) }
-    }
-  }
-
-  periods = Periods { seed, shape, period: later, baseline: earlier, growth: Growth.new(1, 1) }
-  difference = periods.subtract()
-  prove every net: List<Entry> {
-    every cell: Cell {
-      if is_net(net, later, earlier) {
-        difference.counter(cell) == total_in(seed, shape, cell, net)
-      }
-    }
-  } by {
-    net_changes_fill_counter(periods, cell, net)
-  }
-
-  difference
-}
-
 // Whether a sketch's counters hold these entries, and nothing else.
 spec fn is_sketch_of(sketch: Sketch, entries: [Entry]) -> Bool {
   every cell: Cell {
@@ -80,13 +55,7 @@ spec fn Periods.are_counted_in(self, period: Sketch, baseline: Sketch) -> Bool {
     and is_sketch_of(baseline, @baseline)
 }
 
-// The true change in a counter, times the growth's denominator.
-spec fn Periods.counter(self, cell: Cell) -> Int {
-  total_in(@seed, @shape, cell, @period) * @growth.denominator
-    - total_in(@seed, @shape, cell, @baseline) * @growth.numerator
-}
-
-// How much of that comes from one key.
+// How much of a counter's true change comes from one key.
 spec fn Periods.share_of(self, key: [u8], cell: Cell) -> Int {
   if is_counted_in(@seed, @shape, key, cell) { @change_of(key) } else { 0 }
 }

@@ -4,40 +4,39 @@ part of proved
 
 // Most figures are close to the true change, and most reach the estimate, so some row does both.
 proof fn estimate_is_close(
+  periods: Periods,
   sketch: Sketch,
-  net: [Entry],
   key: List<u8>,
   estimate: Estimate,
   error: Int,
 ) {
-  require key.size == sketch.shape.key_size, sketch.grid().is_estimate(key, estimate)
-  require is_mostly_within(sketch.seed, sketch.shape, net, key, error)
-  require is_sketch_of(sketch, net)
-  claim (estimate - count_of(key, net)).abs() <= error
+  require periods.has_difference(sketch), key.size == periods.shape.key_size
+  require sketch.grid().is_estimate(key, estimate), periods.is_mostly_within(key, error)
 
-  prove every row in 0..sketch.shape.rows {
+  spec change = periods.change_of(key)
+  claim (estimate - change).abs() <= error
+
+  prove every row in 0..periods.shape.rows {
     every goal: Int {
-      if is_within(sketch.seed, sketch.shape, net, key, row, error) {
+      if periods.is_within(key, row, error) {
         if sketch.grid().figure_reaches(row, key, goal) {
-          goes_as_far(count_of(key, net) - error, goal)
-            or goes_as_far(count_of(key, net) + error, goal)
+          goes_as_far(change - error, goal) or goes_as_far(change + error, goal)
         } else {
-          not (goes_as_far(count_of(key, net) - error, goal)
-            and goes_as_far(count_of(key, net) + error, goal))
+          not (goes_as_far(change - error, goal) and goes_as_far(change + error, goal))
         }
       }
     }
   } by {
-    figure_is_near_change(sketch, net, key, row, goal)
-    noise_splits(sketch.seed, sketch.shape, net, key, row, 0, 0)
+    figure_is_near_change(periods, sketch, key, row, goal)
+    noise_splits(periods, key, row, 0, 0)
   }
 
   // The estimate goes at least as far from zero as the true change less the error.
-  further = if count_of(key, net) > 0 { max(estimate, 0) + 1 } else { min(estimate, 0) - 1 }
+  further = if change > 0 { max(estimate, 0) + 1 } else { min(estimate, 0) - 1 }
   prove not sketch.grid().most_figures_reach(key, further)
   counts_overlap(
-    range_list(0, sketch.shape.rows),
-    row => is_within(sketch.seed, sketch.shape, net, key, row, error),
+    range_list(0, periods.shape.rows),
+    row => periods.is_within(key, row, error),
     row => not sketch.grid().figure_reaches(row, key, further),
   )
 
@@ -45,28 +44,35 @@ proof fn estimate_is_close(
   if estimate != 0 {
     prove sketch.grid().most_figures_reach(key, estimate)
     counts_overlap(
-      range_list(0, sketch.shape.rows),
-      row => is_within(sketch.seed, sketch.shape, net, key, row, error),
+      range_list(0, periods.shape.rows),
+      row => periods.is_within(key, row, error),
       row => sketch.grid().figure_reaches(row, key, estimate),
     )
   }
 }
 
 // A row's figure is one of the key's own sides, so it's within the noise of the true change.
-proof fn figure_is_near_change(sketch: Sketch, net: [Entry], key: List<u8>, row: Size, goal: Int) {
-  require key.size == sketch.shape.key_size, row < sketch.shape.rows, is_sketch_of(sketch, net)
+proof fn figure_is_near_change(
+  periods: Periods,
+  sketch: Sketch,
+  key: List<u8>,
+  row: Size,
+  goal: Int,
+) {
+  require periods.has_difference(sketch),
+    key.size == periods.shape.key_size,
+    row < periods.shape.rows
 
-  spec low = count_of(key, net) - noise(sketch.seed, sketch.shape, net, key, row)
-  spec high = count_of(key, net) + noise(sketch.seed, sketch.shape, net, key, row)
+  spec low = periods.change_of(key) - periods.noise(key, row)
+  spec high = periods.change_of(key) + periods.noise(key, row)
   claim if sketch.grid().figure_reaches(row, key, goal) {
     goes_as_far(low, goal) or goes_as_far(high, goal)
   } else {
     not (goes_as_far(low, goal) and goes_as_far(high, goal))
   }
 
-  bucket_is_near_change(sketch, net, key, row)
-  it = sketch.bucket_at(row, home(sketch.seed, sketch.shape, key, row))
-  bucket.figure_is_an_own_side(it, key, goal)
+  bucket_is_near_change(periods, sketch, key, row)
+  bucket.figure_is_an_own_side(sketch.bucket_at(row, periods.home(key, row)), key, goal)
 }
 
 proof fn most_figures_are_true(periods: Periods, sketch: Sketch, key: List<u8>) {
