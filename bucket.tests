@@ -1,3 +1,15 @@
+pub data NoRoom {}
+
+pub fn bucket_of(changes: [(u8, Count)]) -> Bucket {
+  var bucket = Bucket.new(1)
+  for (key, amount) in changes {
+    if not bucket.has_room([key], amount) { fail NoRoom {} }
+    bucket.add([key], amount)
+  }
+
+  bucket
+}
+
 test "an amount goes to the total, and to the counter of each bit that's set" {
   var bucket = Bucket.new(2)
   bucket.add([0b0000_0101, 0b1000_0000], 7)
@@ -22,18 +34,6 @@ test "combining checks each bit's counter, and not just the total" {
   bucket.add([2], -max_count)
   expect bucket.combined(bucket, :plus) is none
   expect bucket.combined(bucket, :minus) == Bucket.new(1)
-}
-
-data NoRoom {}
-
-fn bucket_of(changes: [(u8, Count)]) -> Bucket {
-  var bucket = Bucket.new(1)
-  for (key, amount) in changes {
-    if not bucket.has_room([key], amount) { fail NoRoom {} }
-    bucket.add([key], amount)
-  }
-
-  bucket
 }
 
 test "a key can't borrow the support of a large neighbor" {

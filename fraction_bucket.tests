@@ -1,14 +1,4 @@
-data NoRoom {}
-
-fn bucket_of(counts: [(u8, Count)]) -> Bucket {
-  var bucket = Bucket.new(1)
-  for (key, amount) in counts {
-    if not bucket.has_room([key], amount) { fail NoRoom {} }
-    bucket.add([key], amount)
-  }
-
-  bucket
-}
+import ./bucket { bucket_of }
 
 fn changes(period: [(u8, Count)], baseline: [(u8, Count)], growth: Growth) -> FractionBucket? {
   FractionBucket.between(bucket_of(period), bucket_of(baseline), growth)

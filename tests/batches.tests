@@ -2,23 +2,15 @@
 import bytes
 import random
 import movers {
-  Entry, Mover, Overflow, Refusal, RefusedEntry, Report, Shape, Sketch, WrongKeySize, max_count,
+  Entry, Overflow, Refusal, RefusedEntry, Report, Shape, Sketch, WrongKeySize, max_count,
 }
+import ./helpers { key_of, mover, sketch_of, usual }
 
 const a = 1
 const b = 2
 const c = 3
-const usual = Shape { key_size: 4 }
-
-fn key_of(n: Int) -> [u8; 4] { u32(n).be_bytes() }
 
 fn entry(n: Int, amount: Int) -> Entry { Entry { key: copy key_of(n)[..], amount } }
-
-fn sketch_of(entries: [Entry]) -> Sketch {
-  var sketch = Sketch.new(1, usual)
-  for it in entries { sketch.add(it.key, it.amount) }
-  sketch
-}
 
 fn overflow_at(position: Size) -> RefusedEntry {
   RefusedEntry { position, reason: :overflow(Overflow {}) }
@@ -39,22 +31,19 @@ test "periods that are counted in batches show their movers" {
   var yesterday = Sketch.new(1, usual), today = Sketch.new(1, usual)
   yesterday.add_batch([entry(a, 1_000_000), entry(b, 700)])
   today.add_batch([entry(a, 600_000), entry(c, 450), entry(a, 400_000)])
-  expect today.minus(yesterday).report(100) == Report {
-    risers: [Mover { key: [0, 0, 0, 3], change: 450 }],
-    fallers: [Mover { key: [0, 0, 0, 2], change: -700 }],
-    crowded_buckets: 0,
-  }
+  expect today.minus(yesterday).report(100)
+    == Report { risers: [mover(c, 450)], fallers: [mover(b, -700)], crowded_buckets: 0 }
 }
 
 test "an empty batch changes nothing" {
-  var sketch = sketch_of([entry(b, 10)])
+  var sketch = sketch_of([(b, 10)])
   saved = bytes.encode(sketch)
   sketch.add_batch([])
   expect bytes.encode(sketch) == saved
 }
 
 test "an amount may be negative or zero, and a key may come again" {
-  var sketch = sketch_of([entry(b, 10)])
+  var sketch = sketch_of([(b, 10)])
   sketch.add_batch([entry(a, 5), entry(b, -3), entry(a, -5), entry(c, 0)])
   expect [a, b, c].map(n => sketch.estimate(key_of(n))) == [0, 7, 0]
 }
@@ -82,7 +71,7 @@ test "a key's size is refused before its amount, and the mended batch can be sen
 }
 
 test "an overflow is refused even if a later entry would cancel it" {
-  expect_refused(sketch_of([entry(a, max_count)]), [entry(a, 1), entry(a, -1)], overflow_at(0))
+  expect_refused(sketch_of([(a, max_count)]), [entry(a, 1), entry(a, -1)], overflow_at(0))
 }
 
 test "an overflow is refused before a later key of another size" {
@@ -97,7 +86,7 @@ test "an amount that no counter could hold is refused" {
 
 test "a refused batch leaves none of its earlier entries in the sketch" {
   batch = [entry(a, 5), entry(b, -3), entry(a, 2), Entry { key: [1], amount: 0 }, entry(c, 9)]
-  expect_refused(sketch_of([entry(b, 10)]), batch, wrong_size_at(3, 1))
+  expect_refused(sketch_of([(b, 10)]), batch, wrong_size_at(3, 1))
 }
 
 // Taking these back in the order that they came would overflow.
@@ -115,12 +104,13 @@ test "the message has the position and the reason" {
 }
 
 test "one batch, batches of three and single adds save to the same bytes" {
-  entries = List.filled_by(100_000, n => entry(n + 1, n + 1))
+  counts = List.filled_by(100_000, n => (n + 1, n + 1))
+  entries = counts.map(((n, count)) => entry(n, count))
   var whole = Sketch.new(1, usual), in_threes = Sketch.new(1, usual)
   whole.add_batch(entries)
   for batch in entries.chunks(3) { in_threes.add_batch(batch) }
 
-  saved = bytes.encode(sketch_of(entries))
+  saved = bytes.encode(sketch_of(counts))
   expect bytes.encode(whole) == saved
   expect bytes.encode(in_threes) == saved
 }

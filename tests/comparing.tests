@@ -3,25 +3,13 @@ import bytes
 import movers {
   Growth, Mismatch, Mover, NoMeasurableGrowth, Overflow, Report, Shape, Sketch, WrongKeySize,
 }
+import ./helpers { empty_report, key_of, mover, single_bucket, sketch_of, usual }
 
 const a = 1
 const b = 2
 const c = 3
 const d = 4
 const e = 5
-const usual = Shape { key_size: 4 }
-const single_bucket = Shape { key_size: 4, rows: 1, columns: 1 }
-const quiet = Report { risers: [], fallers: [], crowded_buckets: 0 }
-
-fn key_of(n: Int) -> [u8; 4] { u32(n).be_bytes() }
-
-fn mover(n: Int, change: Int) -> Mover { Mover { key: copy key_of(n)[..], change } }
-
-fn sketch_of(counts: [(Int, Int)], shape: Shape = usual) -> Sketch {
-  var sketch = Sketch.new(1, shape)
-  for (n, count) in counts { sketch.add(key_of(n), count) }
-  sketch
-}
 
 test "keys that all grew alike report nothing" {
   baseline = sketch_of([(a, 1_000_000), (b, 700), (c, 5000), (d, 200)])
@@ -29,7 +17,7 @@ test "keys that all grew alike report nothing" {
   growth = period.measure_growth(baseline)
   expect (growth.numerator, growth.denominator) == (13, 10)
   comparison = period.compare(baseline, growth)
-  expect comparison.report(1) == quiet
+  expect comparison.report(1) == empty_report
   expect comparison.estimate(key_of(a)) == 0
 }
 
@@ -39,7 +27,7 @@ test "a flood doesn't change the growth, and a key that stood still is a faller"
   growth = period.measure_growth(baseline)
   expect growth == Growth.new(13, 10)
   expect period.compare(baseline, growth).report(100)
-    == Report { ..quiet, risers: [mover(e, 50_000_000)], fallers: [mover(b, -210)] }
+    == Report { ..empty_report, risers: [mover(e, 50_000_000)], fallers: [mover(b, -210)] }
 }
 
 test "the growth is the lower of the middle two" {
@@ -48,7 +36,7 @@ test "the growth is the lower of the middle two" {
   growth = period.measure_growth(baseline)
   expect growth == Growth.new(2, 1)
   expect period.compare(baseline, growth).report(100)
-    == Report { ..quiet, risers: [mover(d, 200), mover(c, 100)], fallers: [mover(a, -100)] }
+    == Report { ..empty_report, risers: [mover(d, 200), mover(c, 100)], fallers: [mover(a, -100)] }
 }
 
 test "no growth can be measured without a bucket above zero, or a median above zero" {
@@ -70,7 +58,7 @@ test "if most buckets hold real movers, they set the growth, and a steady key is
   baseline = sketch_of([(a, 100), (b, 100), (c, 100)])
   period = sketch_of([(a, 100), (b, 500), (c, 500)])
   expect period.compare(baseline, period.measure_growth(baseline)).report(100)
-    == Report { ..quiet, fallers: [mover(a, -400)] }
+    == Report { ..empty_report, fallers: [mover(a, -400)] }
 }
 
 // README.md warns of this. The small keys grew by 30% in all, but most of them stayed at 1.
@@ -80,7 +68,7 @@ test "tiny counts can hide the growth, and a key that followed it is blamed" {
   growth = period.measure_growth(baseline)
   expect growth == Growth.new(1, 1)
   expect period.compare(baseline, growth).report(100)
-    == Report { ..quiet, risers: [mover(a, 3000)] }
+    == Report { ..empty_report, risers: [mover(a, 3000)] }
 }
 
 // README.md warns of this. Rounding the small keys' counts puts the growth just over 13/10.
@@ -96,8 +84,8 @@ test "a slight error in the measured growth blames a very large key" {
   growth = period.measure_growth(baseline)
   expect growth == Growth.new(47_225, 36_326)
   expect period.compare(baseline, growth).report(1000)
-    == Report { ..quiet, fallers: [mover(0, -3304)] }
-  expect period.compare(baseline, Growth.new(13, 10)).report(1000) == quiet
+    == Report { ..empty_report, fallers: [mover(0, -3304)] }
+  expect period.compare(baseline, Growth.new(13, 10)).report(1000) == empty_report
 }
 
 // Each of the first 3,500 keys has a burst on one day of the week. Every day has the same volume.
@@ -123,8 +111,8 @@ test "bursts make a day look small against its week, unless the growth is given"
   growth = today.measure_growth(week)
   expect growth == Growth.new(1, 11)
   expect today.compare(week, growth).report(25_000)
-    == Report { ..quiet, risers: [mover(0, 36_072)] }
-  expect today.compare(week, Growth.new(1, 7)).report(25_000) == quiet
+    == Report { ..empty_report, risers: [mover(0, 36_072)] }
+  expect today.compare(week, Growth.new(1, 7)).report(25_000) == empty_report
 }
 
 test "with more columns, bursts don't mislead the measured growth" {
@@ -162,10 +150,11 @@ test "today is compared with an average day, and the lists go by the rounded cha
   days = sketch_of([(a, 302), (b, 301), (c, 301)])
   comparison = sketch_of([(a, 200), (b, 200)]).compare(days, Growth.new(2, 6))
   fallers: List<Mover> = [mover(c, -100)]
-  expect comparison.report(99) == Report { ..quiet, risers: [mover(a, 99), mover(b, 99)], fallers }
-  expect comparison.report(100) == Report { ..quiet, fallers }
+  expect comparison.report(99)
+    == Report { ..empty_report, risers: [mover(a, 99), mover(b, 99)], fallers }
+  expect comparison.report(100) == Report { ..empty_report, fallers }
   expect comparison.estimate(key_of(b)) == 99
-  expect comparison.report(101) == quiet
+  expect comparison.report(101) == empty_report
 }
 
 test "only a change that's too large is an overflow, and not a large number along the way" {
@@ -173,21 +162,26 @@ test "only a change that's too large is an overflow, and not a large number alon
   period = sketch_of([(a, 4_000_000_000_000_000_000), (b, 7)])
   growth = Growth.new(4_000_000_000_000_000_000, 3_000_000_000_000_000_001)
   expect period.measure_growth(baseline) == growth
-  expect period.compare(baseline, growth).report(7) == Report { ..quiet, risers: [mover(b, 7)] }
-  expect period.compare(baseline, Growth.new(2, 1)).report(7)
-    == Report { ..quiet, risers: [mover(b, 7)], fallers: [mover(a, -2_000_000_000_000_000_002)] }
+  expect period.compare(baseline, growth).report(7)
+    == Report { ..empty_report, risers: [mover(b, 7)] }
+  expect period.compare(baseline, Growth.new(2, 1)).report(7) == Report {
+    ..empty_report,
+    risers: [mover(b, 7)],
+    fallers: [mover(a, -2_000_000_000_000_000_002)],
+  }
+
   expect period.compare(baseline, Growth.new(3, 1)) fails Overflow {}
 }
 
 test "two halves that reach the threshold together crowd their bucket" {
   baseline = sketch_of([(a, 1), (b, 1)], single_bucket)
   comparison = sketch_of([], single_bucket).compare(baseline, Growth.new(1, 2))
-  expect comparison.report(1) == Report { ..quiet, crowded_buckets: 1 }
+  expect comparison.report(1) == Report { ..empty_report, crowded_buckets: 1 }
 }
 
 test "a period can be compared with an empty baseline" {
   comparison = sketch_of([(a, 5)]).compare(sketch_of([]), Growth.new(2, 1))
-  expect comparison.report(1) == Report { ..quiet, risers: [mover(a, 5)] }
+  expect comparison.report(1) == Report { ..empty_report, risers: [mover(a, 5)] }
 }
 
 test "a comparison doesn't follow later adds to its sketches" {
@@ -195,9 +189,9 @@ test "a comparison doesn't follow later adds to its sketches" {
   comparison = period.compare(baseline, Growth.new(2, 1))
   period.add(key_of(a), 1000)
   baseline.add(key_of(b), 300)
-  expect comparison.report(100) == Report { ..quiet, risers: [mover(a, 300)] }
+  expect comparison.report(100) == Report { ..empty_report, risers: [mover(a, 300)] }
   expect period.compare(baseline, Growth.new(2, 1)).report(100)
-    == Report { ..quiet, risers: [mover(a, 1300)], fallers: [mover(b, -600)] }
+    == Report { ..empty_report, risers: [mover(a, 1300)], fallers: [mover(b, -600)] }
 }
 
 test "a baseline of 64 rows can be saved, and then measured and compared against" {
@@ -208,7 +202,7 @@ test "a baseline of 64 rows can be saved, and then measured and compared against
   growth = period.measure_growth(baseline)
   expect growth == Growth.new(2, 1)
   expect period.compare(baseline, growth).report(100)
-    == Report { ..quiet, fallers: [mover(d, -750)] }
+    == Report { ..empty_report, fallers: [mover(d, -750)] }
 }
 
 test "a key of another size has no estimate" {

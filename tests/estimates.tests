@@ -1,29 +1,20 @@
 // Estimates keys that share their buckets, as a caller would.
 import movers { Growth, Mover, Report, Shape, Sketch, max_count }
+import ./helpers { key_of, mover, sketch_of, usual }
 
-const one_column = Shape { key_size: 4, columns: 1 }
-
-fn key_of(n: Int) -> [u8; 4] { u32(n).be_bytes() }
-
-fn mover(n: Int, change: Int) -> Mover { Mover { key: copy key_of(n)[..], change } }
-
-fn sketch_of(counts: [(Int, Int)], shape: Shape = one_column, seed: u64 = 1) -> Sketch {
-  var sketch = Sketch.new(seed, shape)
-  for (n, count) in counts { sketch.add(key_of(n), count) }
-  sketch
-}
+const one_column = Shape { ..usual, columns: 1 }
 
 // Key 159 shares its bucket with a flood in most rows.
 test "small risers among floods are listed at their own changes" {
   counts = List.filled_by(200, i => (i + 1, if i < 100 { 1_000_000 } else { 150 }))
-  report = sketch_of(counts, Shape { key_size: 4 }, 2).report(100)
+  report = sketch_of(counts, usual, 2).report(100)
   expect report.risers.first_where(it => it.key == key_of(159))?.change == 150
   expect report.risers == counts.map(((n, count)) => mover(n, count))
   expect report.fallers.is_empty() and report.crowded_buckets == 95
 }
 
 test "a flood and a faller in the same buckets are told apart" {
-  sketch = sketch_of([(1, 1_000_000), (2, -150)])
+  sketch = sketch_of([(1, 1_000_000), (2, -150)], one_column)
   expect sketch.report(100)
     == Report { risers: [mover(1, 1_000_000)], fallers: [], crowded_buckets: 5 }
   expect sketch.estimate(key_of(2)) == -150
@@ -40,7 +31,8 @@ test "in a tie, the earliest byte decides, and then its lowest bit" {
 
 test "an estimate of twice the largest count is shown in full" {
   sign = each(1, -1)
-  sketch = sketch_of([(0, sign * max_count), (1, -sign * max_count), (0, sign * max_count)])
+  sketch =
+    sketch_of([(0, sign * max_count), (1, -sign * max_count), (0, sign * max_count)], one_column)
   report = sketch.report(1)
   expect report.risers + report.fallers == [mover(0, sign * 9_223_372_036_854_775_806)]
   expect report.risers.size == Int(sign > 0) and report.crowded_buckets == 5
@@ -48,14 +40,15 @@ test "an estimate of twice the largest count is shown in full" {
   expect sketch.estimate(key_of(1)) == -sign * max_count
 
   // The growth's terms make the comparison's numerators as large as they can be.
-  comparison = sketch.compare(sketch_of([]), Growth.new(1, max_count))
+  comparison = sketch.compare(sketch_of([], one_column), Growth.new(1, max_count))
   expect comparison.report(1) == report
   expect comparison.estimate(key_of(1)) == -sign * max_count
 }
 
 // The changes are 899 2/3 and -10 2/3.
 test "a comparison tells two keys apart, and rounds each toward zero" {
-  comparison = sketch_of([(1, 1000)]).compare(sketch_of([(1, 301), (2, 32)]), Growth.new(1, 3))
+  comparison = sketch_of([(1, 1000)], one_column)
+    .compare(sketch_of([(1, 301), (2, 32)], one_column), Growth.new(1, 3))
   expect comparison.report(100)
     == Report { risers: [mover(1, 899)], fallers: [], crowded_buckets: 0 }
   expect comparison.estimate(key_of(2)) == -10

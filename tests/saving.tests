@@ -1,6 +1,7 @@
 // Reads sketches back from bytes, as a caller would.
 import bytes
 import movers { Mover, Report, Shape, Sketch }
+import ./helpers { mover, sketch_of, usual }
 
 // Users have files like this one, so don't write it again to make a test pass.
 const saved_earlier: [u8] = embed "golden/two_movers.sketch"
@@ -9,7 +10,7 @@ test "a sketch that an earlier version saved still means the same" {
   riser = Mover { key: copy "2001:db8::7:aaaa".bytes, change: 100 }
   faller = Mover { key: copy "2001:db8::7:bbbb".bytes, change: -70 }
   var sketch = Sketch.new(0xfedc_ba98_7654_3210, Shape { key_size: 16, rows: 3, columns: 4 })
-  for mover in [riser, faller] { sketch.add(mover.key, mover.change) }
+  for it in [riser, faller] { sketch.add(it.key, it.change) }
 
   loaded = bytes.try_decode<Sketch>(saved_earlier) else panic("it can't be read")
   expect loaded == sketch
@@ -23,12 +24,10 @@ const saved_with_64_rows: [u8] = embed "golden/rows_64.sketch"
 const saved_with_65_rows: [u8] = embed "golden/rows_65.sketch"
 
 test "a sketch of 64 rows saves, reads back and reports" {
-  riser = Mover { key: [0, 0, 0, 1], change: 500 }
-  var sketch = Sketch.new(1, Shape { key_size: 4, rows: 64, columns: each(2, 1024) })
-  sketch.add(riser.key, riser.change)
+  sketch = sketch_of([(1, 500)], Shape { ..usual, rows: 64, columns: each(2, 1024) })
   loaded = bytes.try_decode<Sketch>(bytes.encode(sketch)) else panic("it can't be read")
   expect loaded == sketch
-  expect loaded.report(100) == Report { risers: [riser], fallers: [], crowded_buckets: 0 }
+  expect loaded.report(100) == Report { risers: [mover(1, 500)], fallers: [], crowded_buckets: 0 }
   if sketch.shape.columns == 2 {
     expect bytes.try_decode<Sketch>(saved_with_64_rows) == sketch
   }
@@ -38,28 +37,18 @@ test "a sketch of 65 rows is refused, even though an earlier version saved it" {
   expect (bytes.try_decode<Sketch>(saved_with_65_rows)?.shape.rows) is none
 }
 
-fn day_of_traffic(day: Int) -> Sketch {
-  var sketch = Sketch.new(1, Shape { key_size: 4 })
-  sketch.add(u32(0).be_bytes(), 1000)
-  sketch.add(u32(day).be_bytes(), 100 * day)
-  sketch
-}
+fn day_of_traffic(day: Int) -> Sketch { sketch_of([(0, 1000), (day, 100 * day)]) }
 
 test "a rolling week can be saved between gaining a day and losing one" {
-  var old_week = day_of_traffic(1), expected = Sketch.new(1, Shape { key_size: 4 })
+  var old_week = day_of_traffic(1)
   for day in 2..=7 { old_week = old_week.plus(day_of_traffic(day)) }
-  expected.add(u32(0).be_bytes(), 7000)
-  for day in 2..=8 { expected.add(u32(day).be_bytes(), 100 * day) }
 
   saved = bytes.encode(old_week.plus(day_of_traffic(8)))
   loaded = bytes.try_decode<Sketch>(saved) else panic("it can't be read")
   new_week = loaded.minus(day_of_traffic(1))
-  expect new_week == expected
-  expect new_week.minus(old_week).report(100) == Report {
-    risers: [Mover { key: [0, 0, 0, 8], change: 800 }],
-    fallers: [Mover { key: [0, 0, 0, 1], change: -100 }],
-    crowded_buckets: 0,
-  }
+  expect new_week == sketch_of([(0, 7000)] + [2, 3, 4, 5, 6, 7, 8].map(day => (day, 100 * day)))
+  expect new_week.minus(old_week).report(100)
+    == Report { risers: [mover(8, 800)], fallers: [mover(1, -100)], crowded_buckets: 0 }
 }
 
 fn small_saved_sketch() -> List<u8> {
@@ -86,7 +75,7 @@ test "a flipped bit can go unnoticed, but what's read is safe to use" {
       var sketch = bytes.try_decode<Sketch>(damaged) else continue
       accepted += 1
       report = sketch.report(1)
-      for mover in report.risers + report.fallers { sketch.add(mover.key, -mover.change) }
+      for it in report.risers + report.fallers { sketch.add(it.key, -it.change) }
       expect sketch.minus(sketch) == Sketch.new(sketch.seed, sketch.shape)
     }
   }

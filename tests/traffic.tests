@@ -1,11 +1,10 @@
-// Uses the package as a caller would, on thousands of keys.
-import movers { Mover, Report, Shape, Sketch }
+// Uses the package as a caller would, on thousands of keys. Consecutive keys share most of their
+// bits, which is the hard case for telling them apart.
+import movers { Mover, Shape, Sketch }
 import random
+import ./helpers { empty_report, key_of, usual }
 
-const shape = Shape { key_size: 4, columns: 256 }
-
-// Consecutive keys share most of their bits, which is the hard case for telling them apart.
-fn key_of(n: Int) -> [u8; 4] { u32(n).be_bytes() }
+const shape = Shape { ..usual, columns: 256 }
 
 // Each of 5,000 keys wobbles by up to 10 around a steady count. Some change by much more.
 fn changes_with(seed: u64, planted: Map<Int, Int>) -> Sketch {
@@ -44,12 +43,12 @@ test "a change just over the threshold doesn't look like a quiet period" {
 // README.md warns of this. The riser outweighs its neighbors, but not by the threshold.
 test "a small fall in every other key can hide a riser, with no crowded bucket" {
   set_time_limit(120s)
-  var sketch = Sketch.new(1, Shape { key_size: 4 })
+  var sketch = Sketch.new(1, usual)
   for n in 1..=100_000 {
     sketch.add(key_of(n), if n == 500 { 1200 } else { -7 })
   }
 
-  expect sketch.report(1000) == Report { risers: [], fallers: [], crowded_buckets: 0 }
+  expect sketch.report(1000) == empty_report
   expect sketch.estimate(key_of(500)) == 934
 }
 
