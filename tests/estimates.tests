@@ -1,5 +1,9 @@
-// Estimates keys that share their buckets, as a caller would.
-import movers { Growth, Mover, Report, Shape, Sketch, max_count }
+// Estimates keys' changes, as a caller would.
+import movers { Growth, Report, Shape, Sketch, WrongKeySize, max_count }
+import ./drawn_traffic {
+  KeyNumber, Update, count_of, drawn_key, drawn_sketch, is_mostly_nearly_alone, key_count,
+  median_noise, small,
+}
 import ./helpers { key_of, mover, sketch_of, usual }
 
 const one_column = Shape { ..usual, columns: 1 }
@@ -52,4 +56,41 @@ test "a comparison tells two keys apart, and rounds each toward zero" {
   expect comparison.report(100)
     == Report { risers: [mover(1, 899)], fallers: [], crowded_buckets: 0 }
   expect comparison.estimate(key_of(2)) == -10
+}
+
+test "a key of another size has no estimate" {
+  expect Sketch.new(1, small).estimate("abc") fails WrongKeySize { expected: 2, found: 3 }
+}
+
+test "a key that's alone is estimated exactly" (seed: u64, update: Update) {
+  expect drawn_sketch(seed, [update]).estimate(drawn_key(update.key)) == update.amount
+}
+
+test "an estimate is off by at most the median noise" (
+  seed: u64,
+  key: KeyNumber,
+  updates: [Update],
+) {
+  error = drawn_sketch(seed, updates).estimate(drawn_key(key)) - count_of(key, updates)
+  expect error.abs() <= median_noise(seed, key, updates)
+}
+
+test "one moving neighbor never blurs a key" (seed: u64, now: [Update], then: [Update]) {
+  shape = Shape { ..small, rows: each(1, 2, 5) }
+  (top, bottom) = each((1, 1), (1, 7), (13, 10))
+  (period, baseline) = (drawn_sketch(seed, now, shape), drawn_sketch(seed, then, shape))
+  (difference, comparison) =
+    (period.minus(baseline), period.compare(baseline, Growth.new(top, bottom)))
+  changes = List.filled_by(key_count, n => {
+    count_of(KeyNumber(n), now) * bottom - count_of(KeyNumber(n), then) * top
+  })
+
+  report = if top == bottom { difference.report(1) } else { comparison.report(1) }
+  for n, change in changes {
+    if not is_mostly_nearly_alone(seed, shape, KeyNumber(n), changes) { continue }
+    key = drawn_key(KeyNumber(n))
+    expect comparison.estimate(key) == change / bottom
+    if top == bottom { expect difference.estimate(key) == change }
+    expect (report.risers + report.fallers).all(it => it.key != key or it.change == change / bottom)
+  }
 }

@@ -1,6 +1,7 @@
 // Reads sketches back from bytes, as a caller would.
-import bytes
-import movers { Mover, Report, Shape, Sketch }
+import bytes { Bytes }
+import movers { Mover, Report, Shape, Sketch, max_count }
+import ./drawn_traffic { Update, drawn_sketch, small }
 import ./helpers { mover, sketch_of, usual }
 
 // Users have files like this one, so don't write it again to make a test pass.
@@ -81,4 +82,45 @@ test "a flipped bit can go unnoticed, but what's read is safe to use" {
   }
 
   expect accepted > 0
+}
+
+test "a saved sketch reads back the same" (seed: u64, updates: [Update]) {
+  sketch = drawn_sketch(seed, updates)
+  expect bytes.try_decode<Sketch>(bytes.encode(sketch)) == sketch
+}
+
+// These have the same bytes as a Sketch and its buckets, but none of their rules.
+data LooseSketch is Bytes { seed: u64, shape: LooseShape, rows: List<List<LooseBucket>> }
+data LooseShape { key_size: Int, rows: Int, columns: Int }
+data LooseBucket { total: Int, ones: List<[Int; 8]> }
+
+test "bytes that break a sketch's rules are refused" {
+  var loose =
+    bytes.try_decode<LooseSketch>(bytes.encode(Sketch.new(1, small))) else panic("same layout")
+  expect bytes.try_decode<Sketch>(bytes.encode(loose)) is not none
+  match each(0..6) {
+    0 => loose.rows.truncate(2)
+    1 => loose.rows[2].truncate(3)
+    2 => loose.rows[1][3].ones.truncate(1)
+    3 => loose.rows[1][3].ones[1][7] = max_count + 1
+    4 => loose.rows[0][0].total = -max_count - 1
+    else => loose.shape.columns = 1 << 40
+  }
+
+  expect bytes.try_decode<Sketch>(bytes.encode(loose)) is none
+}
+
+test "a saved sketch with too many rows is refused, even if its lists agree" {
+  shape = LooseShape { key_size: 1, rows: each(64, 65, 10_000), columns: 1 }
+  rows = List.filled(shape.rows, List.filled(1, LooseBucket { total: 0, ones: [[0; 8]] }))
+  loaded = bytes.try_decode<Sketch>(bytes.encode(LooseSketch { seed: 1, shape, rows }))
+  expect (loaded is none) == (shape.rows > 64)
+}
+
+test "a saved sketch with a dimension of zero is refused, even if its lists agree" {
+  shape = LooseShape { key_size: each(0, 1), rows: each(0, 1), columns: each(0, 1) }
+  empty = LooseBucket { total: 0, ones: List.filled(shape.key_size, [0; 8]) }
+  rows = List.filled(shape.rows, List.filled(shape.columns, empty))
+  loaded = bytes.try_decode<Sketch>(bytes.encode(LooseSketch { seed: 1, shape, rows }))
+  expect (loaded is none) == [shape.key_size, shape.rows, shape.columns].has(0)
 }
