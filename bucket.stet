@@ -492,7 +492,6 @@ internal proof fn one_neighbor_is_parted<B: Counters>(
   } by {
     // Both sides of a bit come from these two counters.
     prove it.counter(:total) == own + theirs
-    prove feeds(key, :ones(at, bit)) == is_set(key[at], bit)
   }
 
   keys_part(key, neighbor)

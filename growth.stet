@@ -163,9 +163,8 @@ proof fn no_factor_is_left(a: Term, b: Term, factor: Int) {
   claim a / common % factor != 0 or b / common % factor != 0
 
   if a / common % factor == 0 and b / common % factor == 0 {
-    // Both numbers would be multiples of `common * factor`.
-    divisors_multiply(a, common, factor)
-    divisors_multiply(b, common, factor)
+    divisors_multiply(a, common, factor)  // Then `common * factor` would divide a.
+    divisors_multiply(b, common, factor)  // It would divide b too.
   }
 }
 

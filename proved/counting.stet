@@ -99,6 +99,8 @@ proof fn shares_fill_counter(periods: Periods, cell: Cell, keys: [List<u8>]) {
 
   Periods { seed, shape, period, baseline, growth } = periods
   totals_follow_counts(seed, shape, cell, period, keys)
+
+  // The baseline's total is a sum over the same keys, so the two can be subtracted key by key.
   totals_follow_counts(seed, shape, cell, baseline, keys)
   sum_distributes(
     keys,
