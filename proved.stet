@@ -338,7 +338,8 @@ pub fn show_true_compared_change(
   (comparison.estimate(key), comparison.report(threshold))
 }
 
-// A growth that more than half of the measured buckets share is the one that's measured.
+// A growth that more than half of the measured buckets share is the one that's measured. This law
+// is about buckets and not keys, so it takes any two sketches.
 pub fn measure_common_growth(period: Sketch, baseline: Sketch, top: Int, bottom: Int) -> Growth {
   spec ratios = period.ratios_to(baseline)
 
